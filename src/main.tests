@@ -1,0 +1,71 @@
+// These tests run the real main on a simulated network and clock.
+import tasks
+import server/scenarios { checkpoint, close, send_sigterm, wait, write_bytes }
+
+fn with_server(scenario: fn()) {
+  scenarios.run(main, settings: ["--listen", "127.0.0.1:8090"], scenario)
+}
+
+// Sends text on the named connection, which stays open, and returns what arrives within a second.
+fn send(connection: Str, text: Str) -> Text {
+  write_bytes(connection, text, 1s).bytes().utf8_lossy()
+}
+
+fn receive(connection: Str) -> Text { send(connection, "") }
+
+// Connects as `name`, on a connection that's called the same.
+fn join(name: Str) { expect send(name, "{name}\n").contains("Welcome, {name}.") }
+
+test "a name is held until its player leaves" with scenarios {
+  with_server(() => {
+    join("ann")
+    expect send("other", "ANN\r\n").ends_with("ann is here already. What else can we call you?\n")
+    expect send("other", "bo\r\n").contains("Welcome, bo.")
+    expect send("other", "who\n") == "In the square: ann, bo.\n"
+
+    close("ann")
+    wait(1s)
+    expect send("other", "who\n").ends_with("In the square: bo.\n")
+    join("ann")
+  })
+}
+
+test "of players who ask for one name at once, one gets it" with scenarios {
+  with_server(() => {
+    replies = simulate(only: [], () => tasks.map_index(3, i => send("client-{i}", "ann\n")))
+    expect replies.count(reply => reply.contains("Welcome, ann.")) == 1
+  })
+}
+
+test "a typo is forgiven, but a bad name or an endless line ends the connection" with scenarios {
+  with_server(() => {
+    join("ann")
+    expect send("ann", "\ndance\n") == "I don't follow. Type help for the commands.\n"
+
+    stranger = write_bytes("stranger", "EHLO example\nwho\n", 1s)
+    expect stranger.bytes().ends_with("letters (a to z) or digits.\n") and stranger.is_closed()
+
+    endless = write_bytes("ann", "x".repeat(300), 1s)
+    expect endless.bytes() == "That line is too long.\n" and endless.is_closed()
+  })
+}
+
+test "quit says goodbye" with scenarios {
+  with_server(() => {
+    join("ann")
+    reply = write_bytes("ann", "quit\nwho\n", 1s)
+    expect reply.bytes() == "Stay dry.\n" and reply.is_closed()
+  })
+}
+
+test "a shutdown doesn't wait for an idle player" with scenarios {
+  with_server(() => {
+    join("ann")
+    since = checkpoint()
+    send_sigterm()
+    expect since.exit_codes() == [0]
+    elapsed_ms = checkpoint().at - since.at
+    expect elapsed_ms < 1000
+    expect receive("ann") == "The square is closing.\n"
+  })
+}

@@ -1,0 +1,66 @@
+// Handles one connection: it asks for a name, and then answers each line.
+import net
+import shared_state
+import tasks
+import server/listener
+import ./command
+import ./state { Shared }
+
+const max_line_size = 256
+
+pub const options: listener.Options = listener.Options {
+  shutdown_timeout: 4s,
+  files_per_connection: 0,
+  limits: tasks.Limits { cpu: :per_slice(10s), memory: 4 << 20 },
+}
+
+// However a connection ends, its Player is dropped, and that frees the name.
+unique type Player { name: Text } cleanup leave(name)
+
+fn leave(name: Str) { shared_state.change(Shared, (state, _) => state.leave(name)) }
+
+pub fn handle_connection(edit connection: listener.Connection) {
+  connection.send("The Branching Umbrella. It's raining. What's your name?\n")
+  player = admit(edit connection) else return
+  connection.idle_timeout = forever  // A player may only listen. TCP keepalive drops a dead one.
+  connection.read_timeout = 60s
+  connection.send("Welcome, {player.name}. Type help for the commands.\n")
+  loop {
+    connection.mark_idle()  // A shutdown doesn't wait for a connection that is between requests.
+    line = connection.read_line(max_line_size)
+    if line.trim().is_empty() { continue }
+
+    match command.parse(line) {
+      some(:who) => connection.send(shared_state.read(Shared, state => who(state.player_names())))
+      some(:help) => connection.send(command.help)
+      some(:quit) => return connection.send("Stay dry.\n")
+      none => connection.send("I don't follow. Type help for the commands.\n")
+    }
+  }
+}
+
+// A line that isn't a name ends the connection, since the client may speak some other protocol.
+fn admit(edit connection: listener.Connection) -> Player? {
+  loop {
+    connection.mark_idle()
+    name = command.parse_name(connection.read_line(max_line_size)) else {
+      connection.send("A name is 1 to {command.max_name_size} letters (a to z) or digits.\n")
+      return none
+    }
+
+    if shared_state.change(Shared, (state, _) => state.join(name)) { return Player { name } }
+    connection.send("{name} is here already. What else can we call you?\n")
+  }
+}
+
+fn who(names: [Text]) -> Text { "In the square: {names.join(", ")}.\n" }
+
+// The listener calls this whenever a connection ends, unless handle_connection returned normally.
+pub fn send_goodbye(socket: net.Conn, reason: listener.EndReason) {
+  match reason {
+    :full => _ = Net.write(socket, "The square is full. Try again later.\n")
+    :draining => _ = Net.write(socket, "The square is closing.\n")
+    :too_long => _ = Net.write(socket, "That line is too long.\n")
+    :idle | :stopped(_) | :closed | :aborted => {}
+  }
+}
