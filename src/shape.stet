@@ -1,0 +1,60 @@
+// The square as it's seen from the side, and the shapes in it. One cell is one character of the
+// picture. Column 0 is on the left, and row 0 is just above the ground.
+
+pub const width = 79
+pub const height = 21
+
+// No rim may be lower than this, so that people can walk under it.
+pub const lowest_rim = 3
+
+pub data Point { x: Int, y: Int }
+
+pub table Side | sign: Int {
+  left         | -1
+  right        | 1
+}
+
+// A canopy has two rows. Its rim reaches `radius` cells each way from the hub, and ends in the rib
+// tips. Its dome is in the row above, and is a cell shorter at each end.
+pub data Canopy {
+  hub: Point,
+  radius: Int,
+  tilt: Side?,  // the side that all of its water runs to, or none if it's level
+}
+
+pub fn Canopy.tip(self, side: Side) -> Point {
+  Point { x: @hub.x + side.sign * @radius, y: @hub.y }
+}
+
+pub fn Canopy.covers(self, point: Point) -> Bool {
+  distance = (point.x - @hub.x).abs()
+  (point.y == @hub.y and distance <= @radius) or (point.y == @hub.y + 1 and distance < @radius)
+}
+
+pub fn Canopy.overlaps(self, other: Canopy) -> Bool {
+  gap = (@hub.x - other.hub.x).abs() - @radius - other.radius
+  match (@hub.y - other.hub.y).abs() {
+    0 => gap <= 0
+    1 => gap < 0
+    else => false
+  }
+}
+
+pub fn Canopy.is_in_square(self) -> Bool {
+  @radius <= @hub.x < width - @radius and lowest_rim <= @hub.y < height - 1
+}
+
+// Which way a stem points from the rib tip that holds it.
+pub type Pose = up | out | down
+
+// Where a canopy will be once it has opened from `tip`, which is on its parent's `side`.
+pub fn Pose.canopy(self, tip: Point, side: Side, radius: Int) -> Canopy {
+  (reach, rise) = match self {
+    :up => (0, 3)
+    :out => (3, 3)
+    :down => (radius - 2, -3)  // This tucks its inner edge under the tip, to catch the drips.
+  }
+
+  hub = Point { x: tip.x + side.sign * reach, y: tip.y + rise }
+  Canopy { hub, radius, tilt: if self is :up { none } else { side } }
+}
