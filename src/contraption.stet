@@ -1,4 +1,5 @@
 // All the umbrellas, and how they hold one another up.
+import ./shape { Point }
 import ./umbrella { Plan, Umbrella }
 
 pub type Contraption { pub readonly umbrellas: List<Umbrella> = [] }
@@ -7,17 +8,46 @@ pub type Contraption { pub readonly umbrellas: List<Umbrella> = [] }
     child.path.is_empty() or any parent in @umbrellas { holds(parent, child) }
   }
 
+  // An umbrella only opens once it has enough water.
+  claim every method { opens_only_when_wet(old @umbrellas, @umbrellas) }
+
   // A rib tip holds one umbrella, and so does the mast.
   claim every i in 0..@umbrellas.size {
     every j in 0..i { @umbrellas[i].path != @umbrellas[j].path }
   }
 
+  // No umbrella stays folded once it has enough water.
+  claim every each in @umbrellas {
+    each.is_open or each.water.left + each.water.right < each.model.drops_to_open
+  }
+
+// The drops that some umbrellas hold, whether they're open or folded.
+pub spec fn water_on(umbrellas: [Umbrella]) -> Int {
+  umbrellas.sum(each => each.water.left + each.water.right)
+}
+
+spec fn opens_only_when_wet(before: [Umbrella], after: [Umbrella]) -> Bool {
+  every now in after {
+    not now.is_open
+      or now.water.left + now.water.right >= now.model.drops_to_open
+      or any was in before { was.path == now.path and was.is_open }
+  }
+}
+
 spec fn holds(parent: Umbrella, child: Umbrella) -> Bool {
   child.path.size > 0 and parent.path == child.path[..child.path.size - 1]
 }
 
+pub fn Contraption.new() -> Contraption { Contraption {} }
+
 // Why an umbrella can't be added. A number is that of the umbrella that's in the way.
-pub type Refusal = no_such_umbrella | still_folded | tip_taken(Int) | no_room | would_hit(Int)
+pub type Refusal =
+  | no_such_umbrella
+  | not_for_players
+  | still_folded
+  | tip_taken(Int)
+  | no_room
+  | would_hit(Int)
 
 // Puts the town's umbrella on the mast if that's bare, and returns whether it did.
 pub fn Contraption.plant(edit self) -> Bool {
@@ -38,6 +68,7 @@ pub fn Contraption.add(edit self, plan: Plan, builder: Str) -> Int fails Refusal
       and not added.is_open
   }
 
+  if plan.model is :giant { fail Refusal.not_for_players }
   parent =
     @umbrellas.first_where(each => each.number == plan.parent) else fail Refusal.no_such_umbrella
   if not parent.is_open { fail Refusal.still_folded }
@@ -49,7 +80,7 @@ pub fn Contraption.add(edit self, plan: Plan, builder: Str) -> Int fails Refusal
   }
 
   if not child.canopy.is_in_square() { fail Refusal.no_room }
-  if @umbrellas.first_where(each => each.canopy.overlaps(child.canopy)) is some(neighbor) {
+  if @umbrellas.first_where(each => each.canopy.crowds(child.canopy)) is some(neighbor) {
     fail Refusal.would_hit(neighbor.number)
   }
 
@@ -64,4 +95,24 @@ fn Contraption.unused_number(self) -> Int {
   var number = 1
   while @umbrellas.any(each => each.number == number) { number += 1 }
   number
+}
+
+pub type Landing = missed | held | opened(Umbrella)
+
+// Gives a drop to the umbrella that's in its cell, if there is one.
+pub fn Contraption.catch_drop(edit self, drop: Point) -> Landing {
+  claim water_on(@umbrellas) == water_on(old @umbrellas) + if result is :missed { 0 } else { 1 }
+
+  at = @umbrellas.find_where(each => each.catches(drop)) else return :missed
+  edit catcher = @umbrellas[at]
+  was_open = catcher.is_open
+  catcher.wet(drop)
+  if catcher.is_open and not was_open { :opened(catcher) } else { :held }
+}
+
+// Lets some of each canopy's water run off into the air.
+pub fn Contraption.drain(edit self, edit air: List<Point>) {
+  claim water_on(@umbrellas) + air.size == water_on(old @umbrellas) + (old air).size
+
+  for edit each in @umbrellas { each.drain(edit air) }
 }

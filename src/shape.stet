@@ -9,6 +9,16 @@ pub const lowest_rim = 3
 
 pub data Point { x: Int, y: Int }
 
+// From a gale that blows to the left, at -2, to one that blows to the right.
+pub type Wind = Int where -2 <= it <= 2
+
+// Where a drop is after falling one row. It slants by half a column for each step of the wind, so
+// in a breeze it moves sideways on every other row.
+pub fn Point.blown(self, wind: Wind) -> Point {
+  drift = if @y % 2 == 0 { wind / 2 } else { wind - wind / 2 }
+  Point { x: @x + drift, y: @y - 1 }
+}
+
 pub table Side | sign: Int {
   left         | -1
   right        | 1
@@ -26,18 +36,17 @@ pub fn Canopy.tip(self, side: Side) -> Point {
   Point { x: @hub.x + side.sign * @radius, y: @hub.y }
 }
 
+// The cell just past a rib tip, where water leaves the canopy.
+pub fn spout(tip: Point, side: Side) -> Point { Point { x: tip.x + side.sign, y: tip.y } }
+
 pub fn Canopy.covers(self, point: Point) -> Bool {
   distance = (point.x - @hub.x).abs()
   (point.y == @hub.y and distance <= @radius) or (point.y == @hub.y + 1 and distance < @radius)
 }
 
-pub fn Canopy.overlaps(self, other: Canopy) -> Bool {
-  gap = (@hub.x - other.hub.x).abs() - @radius - other.radius
-  match (@hub.y - other.hub.y).abs() {
-    0 => gap <= 0
-    1 => gap < 0
-    else => false
-  }
+// Canopies side by side need a free cell between them, or each would pour into the other forever.
+pub fn Canopy.crowds(self, other: Canopy) -> Bool {
+  (@hub.y - other.hub.y).abs() <= 1 and (@hub.x - other.hub.x).abs() <= @radius + other.radius + 1
 }
 
 pub fn Canopy.is_in_square(self) -> Bool {

@@ -1,19 +1,26 @@
-test "canopies overlap just when they share a cell" {
+test "a canopy that doesn't crowd another covers neither its cells nor its spouts" {
   first = Canopy { hub: Point { x: 0, y: 0 }, radius: 3, tilt: none }
-  for x in -10..=10 {
+  for x in -12..=12 {
     for y in -3..=3 {
       second = Canopy { hub: Point { x, y }, radius: 5, tilt: none }
-      var share_a_cell = false
+      var touches = Side.all.any(side => second.covers(spout(first.tip(side), side)))
       for column in -3..=3 {
         for row in 0..=1 {
           cell = Point { x: column, y: row }
-          if first.covers(cell) and second.covers(cell) { share_a_cell = true }
+          if first.covers(cell) and second.covers(cell) { touches = true }
         }
       }
 
-      expect first.overlaps(second) == share_a_cell
+      if touches { expect first.crowds(second) }
+      if y == 0 { expect first.crowds(second) == touches }
     }
   }
+}
+
+test "rain slants by half a column a row for each step of the wind" {
+  wind: Wind = each(-2, -1, 0, 1, 2)
+  y = each(7, 8)
+  expect Point { x: 10, y }.blown(wind).blown(wind) == Point { x: 10 + wind, y: y - 2 }
 }
 
 test "a canopy has to be inside the picture, and over people's heads" {

@@ -1,11 +1,21 @@
 // One umbrella, and the models that it comes in.
 import ./shape { Canopy, Point, Pose, Side }
 
-pub table Model | radius: Int {
-  small         | 3
-  medium        | 5
-  large         | 7
-  giant         | 9  // Only the town has one of these.
+pub table Model | radius: Int | drops_to_open: Int {
+  small         | 3           | 8
+  medium        | 5           | 12
+  large         | 7           | 16
+  giant         | 9           | 0  // Only the town has one of these, and puts it up open.
+}
+
+// The drops on each half of a canopy.
+pub data Water { left: Size = 0, right: Size = 0 }
+
+pub fn Water.on(self, side: Side) -> edit Size {
+  match side {
+    :left => @left
+    :right => @right
+  }
 }
 
 pub data Umbrella {
@@ -20,9 +30,10 @@ pub data Umbrella {
   joint: Point,    // where its stem is fixed
   canopy: Canopy,  // While it's folded, this space is kept for it.
   is_open: Bool = false,
+  water: Water = Water {},
 }
 
-// The town's umbrella, which stands folded on a mast in the middle of the square.
+// The town's umbrella, which stands on a mast in the middle of the square.
 pub fn on_the_mast() -> Umbrella {
   x = shape.width / 2
   Umbrella {
@@ -32,6 +43,7 @@ pub fn on_the_mast() -> Umbrella {
     path: [],
     joint: Point { x, y: 0 },
     canopy: Canopy { hub: Point { x, y: 9 }, radius: Model.giant.radius, tilt: none },
+    is_open: true,
   }
 }
 
@@ -51,4 +63,47 @@ pub fn Umbrella.sprout(self, plan: Plan, number: Int, builder: Str) -> Umbrella 
     joint,
     canopy: plan.pose.canopy(joint, plan.side, plan.model.radius),
   }
+}
+
+pub fn Umbrella.drops(self) -> Int { @water.left + @water.right }
+
+// Where it sits while it's folded. That's in its rib tip's spout, so it gets the runoff too.
+pub fn Umbrella.perch(self) -> Point {
+  shape.spout(@joint, @path.last() else panic("the town's umbrella is never folded"))
+}
+
+pub fn Umbrella.catches(self, drop: Point) -> Bool {
+  if @is_open { @canopy.covers(drop) } else { drop == @perch() }
+}
+
+// Takes a drop that has landed on it, which may be the one that springs it open.
+pub fn Umbrella.wet(edit self, drop: Point) {
+  side: Side = @canopy.tilt else @nearer_side(drop)
+  @water.on(side) += 1
+  if @drops() >= @model.drops_to_open { @is_open = true }
+}
+
+// A drop on the very crown goes to the half that has less.
+fn Umbrella.nearer_side(self, drop: Point) -> Side {
+  if drop.x == @canopy.hub.x or not @is_open {
+    return if @water.left <= @water.right { :left } else { :right }
+  }
+
+  if drop.x < @canopy.hub.x { :left } else { :right }
+}
+
+// Lets a quarter of the water on each half run off its edge. A folded umbrella keeps all of its
+// own.
+pub fn Umbrella.drain(edit self, edit air: List<Point>) {
+  claim @drops() + air.size == (old self).drops() + (old air).size
+
+  if not @is_open { return }
+  @drain_side(:left, edit air)
+  @drain_side(:right, edit air)
+}
+
+fn Umbrella.drain_side(edit self, side: Side, edit air: List<Point>) {
+  drips = @water.on(side).ceil_div(4)
+  @water.on(side) -= drips
+  air.grow_by(drips, shape.spout(@canopy.tip(side), side))
 }

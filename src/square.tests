@@ -1,0 +1,48 @@
+// Lets one drop fall from the top of a column, and returns the column where it reaches the ground.
+fn Square.follow_drop(edit self, column: Int, wind: Wind) -> Int {
+  _ = @rain([column], wind)
+  for _ in 0..100 {
+    if @air is [drop] and drop.y == 0 {
+      _ = @rain([], wind)
+      return drop.x
+    }
+
+    _ = @rain([], wind)
+  }
+
+  panic("the drop never came down")
+}
+
+test "rain slants with the wind, and runs off the edges" {
+  var square = new()
+  expect square.follow_drop(5, 0) == 5
+  expect square.follow_drop(5, 1) == 15
+  expect square.follow_drop(25, -2) == 5
+  expect square.follow_drop(35, 0) == 29
+  expect square.follow_drop(45, 0) == 49
+  expect square.census() == Census { fallen: 5, on_canopies: 0, in_air: 0, on_ground: 5 }
+}
+
+test "runoff opens a folded umbrella, which then moves the drips" {
+  var square = new(), opened = List<Umbrella>()
+  _ = square.add(Plan { parent: 1, side: :left, pose: :down, model: :medium }, "ann")
+  for _ in 0..11 { opened.append(square.rain([35], 0)) }
+  for _ in 0..50 { opened.append(square.rain([], 0)) }
+  expect opened.is_empty()
+  expect square.census() == Census { fallen: 11, on_canopies: 11, in_air: 0, on_ground: 0 }
+
+  _ = square.rain([35], 0)
+  for _ in 0..50 { opened.append(square.rain([], 0)) }
+  expect opened.map(each => each.number) == [2]
+  expect square.on_ground == 12
+  expect square.follow_drop(35, 0) == 21
+}
+
+test "no drop slips through a canopy in any wind" {
+  wind: Wind = each(-2, -1, 0, 1, 2)
+  var square = new()
+  for _ in 0..15 {
+    _ = square.rain(List.filled_by(shape.width, x => x), wind)
+    expect not square.air.any(drop => drop.y == 9 and 30 <= drop.x <= 48)
+  }
+}
