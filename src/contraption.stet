@@ -1,5 +1,6 @@
 // All the umbrellas, and how they hold one another up.
-import ./shape { Point }
+import ./load { is_beyond, is_overloaded }
+import ./shape { Point, Wind }
 import ./umbrella { Plan, Umbrella }
 
 pub type Contraption { pub readonly umbrellas: List<Umbrella> = [] }
@@ -7,6 +8,9 @@ pub type Contraption { pub readonly umbrellas: List<Umbrella> = [] }
   claim every child in @umbrellas {
     child.path.is_empty() or any parent in @umbrellas { holds(parent, child) }
   }
+
+  // Only a snap brings an umbrella down.
+  claim every method except [snap] { all_still_stand(old @umbrellas, @umbrellas) }
 
   // An umbrella only opens once it has enough water.
   claim every method { opens_only_when_wet(old @umbrellas, @umbrellas) }
@@ -24,6 +28,12 @@ pub type Contraption { pub readonly umbrellas: List<Umbrella> = [] }
 // The drops that some umbrellas hold, whether they're open or folded.
 pub spec fn water_on(umbrellas: [Umbrella]) -> Int {
   umbrellas.sum(each => each.water.left + each.water.right)
+}
+
+spec fn all_still_stand(before: [Umbrella], after: [Umbrella]) -> Bool {
+  before.size <= after.size and every i in 0..before.size {
+    after[i] == Umbrella { ..before[i], is_open: after[i].is_open, water: after[i].water }
+  }
 }
 
 spec fn opens_only_when_wet(before: [Umbrella], after: [Umbrella]) -> Bool {
@@ -115,4 +125,43 @@ pub fn Contraption.drain(edit self, edit air: List<Point>) {
   claim water_on(@umbrellas) + air.size == water_on(old @umbrellas) + (old air).size
 
   for edit each in @umbrellas { each.drain(edit air) }
+}
+
+pub data Snap {
+  base: Umbrella,  // the one whose joint it was
+  load: Int,
+  fallen: List<Umbrella>,  // that one, and all that it held up
+}
+
+// Snaps one overloaded joint, if there is any.
+pub fn Contraption.snap(edit self, wind: Wind) -> Snap? {
+  // A joint snaps only when its load exceeds its strength.
+  claim if result is some(snap) {
+    (old @umbrellas).has(snap.base) and is_overloaded(old @umbrellas, snap.base, wind)
+  }
+
+  // Everything beyond it falls, and nothing else does.
+  claim if result is some(snap) {
+    snap.fallen == (old @umbrellas).filter(each => is_beyond(each, snap.base))
+      and @umbrellas == (old @umbrellas).filter(each => not is_beyond(each, snap.base))
+  }
+
+  claim if result is some(snap) {
+    water_on(old @umbrellas) == water_on(@umbrellas) + water_on(snap.fallen)
+  }
+
+  claim if result is none {
+    @umbrellas == old @umbrellas
+      and every each in @umbrellas { not is_overloaded(@umbrellas, each, wind) }
+  }
+
+  // An umbrella comes after the one that holds it, so an outer joint goes first. That may be
+  // enough to save the joints below it.
+  base = copy try @umbrellas.last_where(
+    each => load.on_joint(@umbrellas, each, wind).total() > each.strength
+  )
+  total = load.on_joint(@umbrellas, base, wind).total()
+  fallen = @umbrellas.filter(each => each.hangs_from(base))
+  @umbrellas.retain(each => not each.hangs_from(base))
+  Snap { base, load: total, fallen }
 }

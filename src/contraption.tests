@@ -64,3 +64,53 @@ test "a level canopy sheds to the nearer edge, and a tilted one sheds outward" {
   contraption.drain(edit air)
   expect air == [Point { x: 29, y: 9 }, Point { x: 49, y: 9 }, Point { x: 57, y: 6 }]
 }
+
+fn Contraption.numbers(self) -> List<Int> { @umbrellas.map(each => each.number) }
+
+fn Contraption.load_on(self, at: Int, wind: Wind) -> load.Load {
+  load.on_joint(@umbrellas, @umbrellas[at], wind)
+}
+
+test "a load is weight and twist, and a counterweight takes twist away" {
+  var contraption = planted()
+  _ = contraption.grow(1, :right, :out, :medium)
+  expect contraption.load_on(1, 0) == load.Load { weight: 35, twist: 35 * 3 }
+  expect contraption.load_on(1, 0).total() == 61
+  expect contraption.load_on(1, -2) == load.Load { weight: 35, twist: 35 * 3 - 2 * 5 * 3 }
+  expect contraption.load_on(0, 0) == load.Load { weight: 135, twist: 35 * 12 }
+
+  _ = contraption.add(Plan { parent: 1, side: :left, pose: :out, model: :medium }, "bo")
+  expect contraption.load_on(0, 0) == load.Load { weight: 170, twist: 35 * 12 - 35 * 9 }
+  contraption.umbrellas[2].is_open = true
+  expect contraption.load_on(0, 0).total() == 170
+}
+
+test "a joint holds a load that equals its strength, and snaps at one drop more" {
+  var contraption = planted()
+  _ = contraption.grow(1, :left, :up, :small)
+  _ = contraption.grow(1, :right, :up, :small)
+  contraption.umbrellas[1].water.left = 700 - 20
+  contraption.umbrellas[2].water.left = 100  // This keeps the mast from being too lopsided.
+  contraption.umbrellas[0].strength = 9000
+  expect contraption.snap(0) is none
+
+  contraption.umbrellas[1].water.right = 1
+  expect contraption.snap(0) is some(snap) and snap.load == 701 and snap.base.number == 2
+  expect contraption.numbers() == [1, 3]
+}
+
+test "a lopsided branch falls whole, and its tip and its numbers are free again" {
+  var contraption = planted()
+  _ = contraption.grow(1, :left, :down, :large)
+  _ = contraption.grow(1, :right, :out, :large)
+  _ = contraption.grow(3, :right, :out, :large)
+  _ = contraption.grow(4, :right, :up, :large)
+  _ = contraption.grow(2, :left, :up, :small)
+  expect contraption.load_on(2, 0).total() == 600
+  expect contraption.snap(0) is none
+
+  contraption.umbrellas[4].water.right = 20
+  expect contraption.snap(0) is some(snap) and snap.fallen.map(each => each.number) == [3, 4, 5]
+  expect contraption.numbers() == [1, 2, 6]
+  expect contraption.grow(1, :right, :up, :small) == 3
+}

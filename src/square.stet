@@ -1,13 +1,21 @@
 // The contraption and the rain that falls around it. This module accounts for every drop.
-import ./contraption { Contraption, Refusal, water_on }
+import ./contraption { Contraption, Refusal, Snap, water_on }
+import ./load { is_overloaded }
 import ./shape { Point, Wind }
 import ./umbrella { Plan, Umbrella }
+
+// A wreck is cleared away this many ticks after it began to fall.
+const wreck_ticks = 24
+
+// An umbrella that has broken off. It's only there to be seen, and holds no water.
+pub data Wreck { at: Point, radius: Int, age: Int = 0 }
 
 pub type Square {
   pub readonly contraption: Contraption,
   pub readonly air: List<Point> = [],  // one point for each drop
   pub readonly fallen: Int = 0,        // how many drops have left the clouds
   pub readonly on_ground: Int = 0,
+  pub readonly wrecks: List<Wreck> = [],
 }
   // Every drop is on a canopy, in the air or on the ground.
   claim @fallen == water_on(@contraption.umbrellas) + @air.size + @on_ground
@@ -49,6 +57,51 @@ pub fn Square.rain(edit self, columns: [Int], wind: Wind) -> List<Umbrella> {
   }
 
   opened
+}
+
+// Snaps joints until all that are left can bear their loads. There may be several, since a branch
+// that falls may have been another's counterweight.
+pub fn Square.settle(edit self, wind: Wind) -> List<Snap> {
+  claim every each in @contraption.umbrellas {
+    not is_overloaded(@contraption.umbrellas, each, wind)
+  }
+
+  claim @fallen == old @fallen and @on_ground == old @on_ground
+
+  var snaps = List<Snap>()
+  while @contraption.snap(wind) is some(snap) {
+    spill(snap.fallen, edit @air)
+    @wrecks.append(snap.fallen.map(each => Wreck {
+      at: each.canopy.hub,
+      radius: each.canopy.radius,
+    }))
+
+    snaps.push(snap)
+  }
+
+  snaps
+}
+
+fn spill(fallen: [Umbrella], edit air: List<Point>) {
+  claim air.size == (old air).size + water_on(fallen)
+
+  for at, each in fallen {
+    invariant air.size == (old air).size + water_on(fallen[..at])
+
+    each.spill(edit air)
+  }
+}
+
+// Lets the wrecks fall a row, and clears old ones away. If the mast is bare once they've all gone,
+// the town puts up a new umbrella, and this returns true.
+pub fn Square.tidy(edit self) -> Bool {
+  for edit wreck in @wrecks {
+    wreck.age += 1
+    if wreck.at.y > 0 { wreck.at.y -= 1 }
+  }
+
+  @wrecks.retain(wreck => wreck.age < wreck_ticks)
+  @wrecks.is_empty() and @contraption.plant()
 }
 
 pub data Census { fallen: Int, on_canopies: Int, in_air: Int, on_ground: Int }

@@ -46,3 +46,21 @@ test "no drop slips through a canopy in any wind" {
     expect not square.air.any(drop => drop.y == 9 and 30 <= drop.x <= 48)
   }
 }
+
+test "when the mast snaps its water is spilled, and the town puts up a new umbrella" {
+  var square = new()
+  _ = square.rain(List.filled(2000, 39), 0)
+  while square.census().on_canopies == 0 {
+    expect square.settle(0).is_empty()
+    _ = square.rain([], 0)
+  }
+
+  expect square.settle(0).map(snap => snap.load) == [2100]
+  expect square.contraption.umbrellas.is_empty()
+  expect square.census() == Census { fallen: 2000, on_canopies: 0, in_air: 2000, on_ground: 0 }
+
+  for _ in 1..wreck_ticks { expect not square.tidy() }
+  expect square.wrecks.map(wreck => wreck.at) == [Point { x: 39, y: 0 }]
+  expect square.tidy()
+  expect square.contraption.umbrellas.size == 1 and square.wrecks.is_empty()
+}

@@ -1,12 +1,15 @@
 // One umbrella, and the models that it comes in.
 import ./shape { Canopy, Point, Pose, Side }
 
-pub table Model | radius: Int | drops_to_open: Int {
-  small         | 3           | 8
-  medium        | 5           | 12
-  large         | 7           | 16
-  giant         | 9           | 0  // Only the town has one of these, and puts it up open.
+// `rib_strength` is the strength of the joint at each of its rib tips.
+pub table Model | radius: Int | drops_to_open: Int | weight: Int | rib_strength: Int {
+  small         | 3           | 8                  | 20          | 200
+  medium        | 5           | 12                 | 35          | 300
+  large         | 7           | 16                 | 50          | 400
+  giant         | 9           | 0                  | 100         | 700  // Only the town has one of these, and puts it up open.
 }
+
+const mast_strength = 1600
 
 // The drops on each half of a canopy.
 pub data Water { left: Size = 0, right: Size = 0 }
@@ -28,6 +31,7 @@ pub data Umbrella {
   path: List<Side>,
 
   joint: Point,    // where its stem is fixed
+  strength: Int,   // of that joint
   canopy: Canopy,  // While it's folded, this space is kept for it.
   is_open: Bool = false,
   water: Water = Water {},
@@ -42,6 +46,7 @@ pub fn on_the_mast() -> Umbrella {
     model: :giant,
     path: [],
     joint: Point { x, y: 0 },
+    strength: mast_strength,
     canopy: Canopy { hub: Point { x, y: 9 }, radius: Model.giant.radius, tilt: none },
     is_open: true,
   }
@@ -61,8 +66,14 @@ pub fn Umbrella.sprout(self, plan: Plan, number: Int, builder: Str) -> Umbrella 
     model: plan.model,
     path,
     joint,
+    strength: @model.rib_strength,
     canopy: plan.pose.canopy(joint, plan.side, plan.model.radius),
   }
+}
+
+// Whether the joint of `base` carries it. Every umbrella's own joint does.
+pub fn Umbrella.hangs_from(self, base: Umbrella) -> Bool {
+  @path.size >= base.path.size and @path[..base.path.size] == base.path
 }
 
 pub fn Umbrella.drops(self) -> Int { @water.left + @water.right }
@@ -106,4 +117,14 @@ fn Umbrella.drain_side(edit self, side: Side, edit air: List<Point>) {
   drips = @water.on(side).ceil_div(4)
   @water.on(side) -= drips
   air.grow_by(drips, shape.spout(@canopy.tip(side), side))
+}
+
+// Throws its water into the air, spread along where its rim was.
+pub fn Umbrella.spill(self, edit air: List<Point>) {
+  claim air.size == (old air).size + @water.left + @water.right
+
+  if not @is_open { return air.grow_by(@drops(), @perch()) }
+  edge = @canopy.tip(:left)
+  span = 2 * @canopy.radius + 1
+  air.append(List.filled_by(@drops(), drop => Point { x: edge.x + drop % span, y: edge.y }))
 }

@@ -1,0 +1,63 @@
+// The load on a joint. It's the weight of everything beyond the joint, water included, plus a share
+// of the twist, which comes from weight that's off to one side and from the wind. A drop weighs 1.
+import ./shape { Wind }
+import ./umbrella { Umbrella }
+
+// A weight that's this many columns off to one side strains a joint as much again as it weighs.
+const leverage = 4
+
+pub data Load {
+  weight: Int,
+  twist: Int,  // positive to the right
+}
+
+pub fn Load.total(self) -> Int { @weight + @twist.abs() / leverage }
+
+// Returns the load on the joint that holds `base`.
+pub fn on_joint(umbrellas: [Umbrella], base: Umbrella, wind: Wind) -> Load {
+  claim result.weight == umbrellas.sum(each => weight_share(each, base))
+  claim result.twist == umbrellas.sum(each => twist_share(each, base, wind))
+
+  var weight = 0, twist = 0
+  for at, each in umbrellas {
+    invariant weight == umbrellas[..at].sum(other => weight_share(other, base))
+    invariant twist == umbrellas[..at].sum(other => twist_share(other, base, wind))
+
+    if not each.hangs_from(base) { continue }
+    own_weight = each.model.weight + each.drops()
+    weight += own_weight
+    if each.is_open {
+      twist += own_weight * (each.canopy.hub.x - base.joint.x)
+      twist += wind * each.canopy.radius * (each.canopy.hub.y - base.joint.y)
+    } else {
+      twist += own_weight * (each.joint.x - base.joint.x)
+    }
+  }
+
+  Load { weight, twist }
+}
+
+// What follows says the same for claims, apart from the code, so that one slip can't change both.
+
+pub spec fn is_beyond(each: Umbrella, base: Umbrella) -> Bool { base.path.is_prefix_of(each.path) }
+
+pub spec fn is_overloaded(umbrellas: [Umbrella], base: Umbrella, wind: Int) -> Bool {
+  weight = umbrellas.sum(each => weight_share(each, base))
+  twist = umbrellas.sum(each => twist_share(each, base, wind))
+  weight + max(twist, -twist) / 4 > base.strength
+}
+
+spec fn weight_share(each: Umbrella, base: Umbrella) -> Int {
+  if is_beyond(each, base) { each.model.weight + each.water.left + each.water.right } else { 0 }
+}
+
+// A folded umbrella's weight is at its own joint, and the wind gets no hold on it.
+spec fn twist_share(each: Umbrella, base: Umbrella, wind: Int) -> Int {
+  if not is_beyond(each, base) { return 0 }
+  if not each.is_open {
+    return weight_share(each, base) * (each.joint.x - base.joint.x)
+  }
+
+  weight_share(each, base) * (each.canopy.hub.x - base.joint.x)
+    + wind * each.canopy.radius * (each.canopy.hub.y - base.joint.y)
+}
