@@ -1,0 +1,30 @@
+// The whole game, as one value that moves on a tick at a time. The same seed and the same plans
+// give the same game.
+import random { Rng }
+import ./contraption { Refusal, Snap }
+import ./square { Square }
+import ./umbrella { Plan, Umbrella }
+import ./weather { Weather }
+
+pub type Game { pub readonly square: Square, pub readonly weather: Weather, rng: Rng }
+
+pub type Event = weather_changed(Weather) | opened(Umbrella) | snapped(Snap) | replanted
+
+pub fn new(seed: Int) -> Game {
+  Game { square: square.new(), weather: Weather(), rng: random.new(seed) }
+}
+
+pub fn Game.add(edit self, plan: Plan, builder: Str) -> Int fails Refusal {
+  @square.add(plan, builder)
+}
+
+pub fn Game.tick(edit self) -> List<Event> {
+  var events = List<Event>()
+  if @weather.advance(edit @rng) { events.push(:weather_changed(@weather)) }
+  if @square.tidy() { events.push(:replanted) }
+
+  drops = @weather.new_drops(edit @rng)
+  for opened in @square.rain(drops, @weather.wind) { events.push(:opened(opened)) }
+  for snap in @square.settle(@weather.wind) { events.push(:snapped(snap)) }
+  events
+}

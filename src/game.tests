@@ -1,0 +1,50 @@
+import ./shape { Pose, Side }
+import ./umbrella { Model }
+
+// Tries a plan that's chosen at random, as a careless builder would.
+fn Game.add_anything(edit self, edit rng: Rng, builder: Str) {
+  parent = rng.choice(@square.contraption.umbrellas) else return
+  plan = Plan {
+    parent: parent.number,
+    side: Side.all[rng.below(2)],
+    pose: Pose.all[rng.below(3)],
+    model: Model.all[rng.below(3)],
+  }
+
+  _ = @add(plan, builder) catch _ { return }
+}
+
+test "no weather brings down the town's umbrella by itself" {
+  var game = new(each(1, 2))
+  for _ in 0..10_000 {
+    expect game.tick().all(event => event is :weather_changed(_))
+  }
+}
+
+test "through a long game, the counts add up and umbrellas keep opening and falling" {
+  var game = new(each(1, 2, 3)), rng = random.new(7), fallen = 0, openings = 0, snaps = 0
+  for _ in 0..4000 {
+    game.add_anything(edit rng, "ann")
+    before = game.square.contraption.umbrellas.size
+    var change = 0
+    for event in game.tick() {
+      match event {
+        :opened(_) => openings += 1
+        :snapped(snap) => {
+          expect snap.load > snap.base.strength
+          snaps += 1
+          change -= snap.fallen.size
+        }
+        :replanted => change += 1
+        :weather_changed(_) => {}
+      }
+    }
+
+    expect game.square.contraption.umbrellas.size == before + change
+    fallen += game.weather.rainfall.drops_per_tick
+    census = game.square.census()
+    expect census.on_canopies + census.in_air + census.on_ground == fallen
+  }
+
+  expect openings > 20 and snaps > 3
+}
