@@ -2,9 +2,10 @@
 
 pub const max_name_size = 16
 
-pub type Command = who | help | quit
+pub type Command = look | who | help | quit
 
 pub const help = """
+  look    draw the square
   who     who is in the square
   help    this list
   quit    leave
@@ -24,6 +25,7 @@ expect parse_name(each("", "ann lee", "a\rb", "zoë", "a".repeat(17))) is none
 pub fn parse(line: [u8]) -> Command? {
   text = (try line.utf8()).lower_ascii()
   match text.words().list() {
+    ["look"] => :look
     ["who"] => :who
     ["help"] => :help
     ["quit"] => :quit

@@ -3,7 +3,7 @@ import tasks
 import server/scenarios { checkpoint, close, send_sigterm, wait, write_bytes }
 
 fn with_server(scenario: fn()) {
-  scenarios.run(main, settings: ["--listen", "127.0.0.1:8090"], scenario)
+  scenarios.run(main, settings: ["--listen", "127.0.0.1:8090", "--seed", "1"], scenario)
 }
 
 // Sends text on the named connection, which stays open, and returns what arrives within a second.
@@ -47,6 +47,26 @@ test "a typo is forgiven, but a bad name or an endless line ends the connection"
 
     endless = write_bytes("ann", "x".repeat(300), 1s)
     expect endless.bytes() == "That line is too long.\n" and endless.is_closed()
+  })
+}
+
+// Returns the counts under a picture: the drops that have fallen, and then where they are.
+fn counts(picture: Str) -> List<Int> {
+  line = picture.lines().first_where(line => line.contains(" drops = ")) else panic("no counts")
+  line.words().filter_map(word => word.to_int())
+}
+
+test "look draws the square as the rain goes on, and the counts add up" with scenarios {
+  with_server(() => {
+    join("ann")
+    wait(20s)
+    picture = send("ann", "look\n")
+    expect picture.contains("/#######1#######") and picture.contains("It's a shower with no wind.")
+    expect picture.lines().size == 24 and picture.lines().all(line => line.size < 80)
+
+    [fallen, on_canopies, in_air, on_ground] = counts(picture) else panic("not four counts")
+    expect fallen == 40 * 18 and fallen == on_canopies + in_air + on_ground
+    expect on_canopies > 0 and in_air > 0 and on_ground > 0
   })
 }
 

@@ -1,14 +1,22 @@
 // The state that all connections share. A change runs on a draft, so if it fails or panics, the
 // state stays as it was and the other connections carry on.
 import shared_state { SharedState, Table, Visitor }
+import ./game { Game }
 
 pub shared port Shared = SharedState<State>
 
-pub type State { players: Table<Text, Bool> = Table() }
+pub type State {
+  pub readonly game: Frozen<Game>,  // so that only a change to the game has to copy it
+  players: Table<Text, Bool> = Table(),
+}
 
 fn State.visit_tables(edit self, edit visitor: Visitor) { @players.visit(edit visitor) }
 
-pub fn new() -> SharedState<State> { shared_state.new(State {}, State.visit_tables) }
+pub fn new(seed: Int) -> SharedState<State> {
+  shared_state.new(State { game: Frozen.of(game.new(seed)) }, State.visit_tables)
+}
+
+pub fn State.tick(edit self) { _ = @game.edit_value(game => game.tick()) }
 
 // Returns false if someone in the square already has this name.
 pub fn State.join(edit self, name: Str) -> Bool {

@@ -4,6 +4,7 @@ import shared_state
 import tasks
 import server/listener
 import ./command
+import ./report
 import ./state { Shared }
 
 const max_line_size = 256
@@ -31,7 +32,10 @@ pub fn handle_connection(edit connection: listener.Connection) {
     if line.trim().is_empty() { continue }
 
     match command.parse(line) {
-      some(:who) => connection.send(shared_state.read(Shared, state => who(state.player_names())))
+      some(:look) =>
+        connection.send(shared_state.read(Shared, state => report.look(state.game.value)))
+      some(:who) =>
+        connection.send(shared_state.read(Shared, state => report.who(state.player_names())))
       some(:help) => connection.send(command.help)
       some(:quit) => return connection.send("Stay dry.\n")
       none => connection.send("I don't follow. Type help for the commands.\n")
@@ -52,8 +56,6 @@ fn admit(edit connection: listener.Connection) -> Player? {
     connection.send("{name} is here already. What else can we call you?\n")
   }
 }
-
-fn who(names: [Text]) -> Text { "In the square: {names.join(", ")}.\n" }
 
 // The listener calls this whenever a connection ends, unless handle_connection returned normally.
 pub fn send_goodbye(socket: net.Conn, reason: listener.EndReason) {
