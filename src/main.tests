@@ -70,6 +70,48 @@ test "look draws the square as the rain goes on, and the counts add up" with sce
   })
 }
 
+test "an umbrella is added folded, and the rain opens it" with scenarios {
+  with_server(() => {
+    join("ann")
+    expect send("ann", "add 1 left down large\n")
+      == "Umbrella 2 is yours. It needs 16 drops to open.\n"
+    expect send("ann", "joints\n") == """
+      1 mast          the town         load 262/1600  leans left  0 drops
+       2 left         ann              load 50/700    balanced    folded, 0/16 drops
+
+      """
+
+    wait(30s)
+    expect send("ann", "look\n").contains("/#####2#####")
+  })
+}
+
+test "a builder is told why a plan is refused" with scenarios {
+  with_server(() => {
+    join("ann")
+    _ = send("ann", "add 1 left down\n")
+    for (line, reply) in [
+      ("add 1", "Try: add NUMBER left|right [up|out|down] [small|medium|large]"),
+      ("add 7 left", "There's no umbrella 7."),
+      ("add 1 right giant", "Only the town has a giant umbrella."),
+      ("add 2 left", "Umbrella 2 is still folded."),
+      ("add 1 left", "That rib tip already holds umbrella 2."),
+    ] {
+      expect send("ann", "{line}\n") == "{reply}\n"
+    }
+  })
+}
+
+test "of builders who want one rib tip at once, one gets it" with scenarios {
+  with_server(() => {
+    names = ["ann", "bo", "cy"]
+    for name in names { join(name) }
+    replies = simulate(only: [], () => tasks.map(names, name => send(name, "add 1 left\n")))
+    expect replies.count(reply => reply.contains("Umbrella 2 is yours.")) == 1
+    expect replies.count(reply => reply.contains("already holds umbrella 2.")) == 2
+  })
+}
+
 test "quit says goodbye" with scenarios {
   with_server(() => {
     join("ann")

@@ -1,7 +1,9 @@
 // The state that all connections share. A change runs on a draft, so if it fails or panics, the
 // state stays as it was and the other connections carry on.
 import shared_state { SharedState, Table, Visitor }
+import ./contraption { Refusal }
 import ./game { Game }
+import ./umbrella { Plan }
 
 pub shared port Shared = SharedState<State>
 
@@ -17,6 +19,10 @@ pub fn new(seed: Int) -> SharedState<State> {
 }
 
 pub fn State.tick(edit self) { _ = @game.edit_value(game => game.tick()) }
+
+pub fn State.add(edit self, plan: Plan, builder: Str) -> Int fails Refusal {
+  @game.edit_value(game => game.add(plan, builder))
+}
 
 // Returns false if someone in the square already has this name.
 pub fn State.join(edit self, name: Str) -> Bool {

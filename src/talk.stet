@@ -3,9 +3,10 @@ import net
 import shared_state
 import tasks
 import server/listener
-import ./command
+import ./command { Command }
 import ./report
 import ./state { Shared }
+import ./umbrella { Plan }
 
 const max_line_size = 256
 
@@ -31,16 +32,37 @@ pub fn handle_connection(edit connection: listener.Connection) {
     line = connection.read_line(max_line_size)
     if line.trim().is_empty() { continue }
 
-    match command.parse(line) {
-      some(:look) =>
-        connection.send(shared_state.read(Shared, state => report.look(state.game.value)))
-      some(:who) =>
-        connection.send(shared_state.read(Shared, state => report.who(state.player_names())))
-      some(:help) => connection.send(command.help)
-      some(:quit) => return connection.send("Stay dry.\n")
-      none => connection.send("I don't follow. Type help for the commands.\n")
+    request = command.parse(line) catch e {
+      connection.send(match e {
+        :unknown_command => "I don't follow. Type help for the commands.\n"
+        :bad_plan => "Try: {command.add_usage}\n"
+      })
+
+      continue
     }
+
+    connection.send(answer(request, player.name))
+    if request is :quit { return }
   }
+}
+
+fn answer(request: Command, name: Str) -> Text {
+  match request {
+    :look => shared_state.read(Shared, state => report.look(state.game.value))
+    :add(plan) => add(plan, name)
+    :joints => shared_state.read(Shared, state => report.joints(state.game.value))
+    :who => shared_state.read(Shared, state => report.who(state.player_names()))
+    :help => command.help
+    :quit => "Stay dry.\n"
+  }
+}
+
+fn add(plan: Plan, name: Str) -> Text {
+  number = shared_state.change(Shared, (state, _) => state.add(plan, name)) catch reason {
+    return report.refusal(reason, plan)
+  }
+
+  "Umbrella {number} is yours. It needs {plan.model.drops_to_open} drops to open.\n"
 }
 
 // A line that isn't a name ends the connection, since the client may speak some other protocol.
