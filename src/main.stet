@@ -37,5 +37,7 @@ fn main() {
 
 // A tick that panics changes nothing, so the next would panic too. It's left to end the server.
 fn run_clock(tick: Duration) {
-  while tasks.sleep(tick) is :woke { shared_state.change(Shared, (state, _) => state.tick()) }
+  while tasks.sleep(tick) is :woke {
+    shared_state.change(Shared, (state, tx) => state.tick(edit tx))
+  }
 }

@@ -112,6 +112,54 @@ test "of builders who want one rib tip at once, one gets it" with scenarios {
   })
 }
 
+test "players hear what the others do" with scenarios {
+  with_server(() => {
+    join("ann")
+    join("bo")
+    expect send("bo", "add 1 right\n") == "Umbrella 2 is yours. It needs 12 drops to open.\n"
+    close("bo")
+    wait(30s)
+    expect receive("ann") == """
+      * bo drops in.
+      * bo fixes umbrella 2 to the right tip of 1.
+      * bo leaves.
+      * Whump! Umbrella 2 (bo's) springs open.
+
+      """
+  })
+}
+
+// Has Ann add an umbrella, and returns what she hears while the rain opens it.
+fn build(plan: Str) -> Text {
+  expect send("ann", "add {plan}\n").contains("is yours.")
+  wait(25s)
+  receive("ann")
+}
+
+test "a lopsided branch snaps, and leaves the picture" with scenarios {
+  with_server(() => {
+    join("ann")
+    expect not build("1 right out large").contains("Crack!")
+    expect not build("2 right out large").contains("Crack!")
+
+    heard = build("3 right out large")
+    expect heard.contains("* Crack! Umbrella 2 (ann's) snaps off, at load ")
+    expect heard.contains("/700. Down with it: 3, 4.\n")
+    expect send("ann", "joints\n").lines().size == 1
+  })
+}
+
+test "a player who stops reading doesn't hold up the others" with scenarios {
+  with_server(() => {
+    join("ann")
+    _ = write_bytes("ann", "look\n".repeat(500), 0s)
+    join("bo")
+    before = counts(send("bo", "look\n"))[0]
+    wait(10s)
+    expect counts(send("bo", "look\n"))[0] >= before + 20 * 18
+  })
+}
+
 test "quit says goodbye" with scenarios {
   with_server(() => {
     join("ann")

@@ -1,8 +1,9 @@
 // What the server says about the game.
-import ./contraption { Refusal }
+import ./contraption { Refusal, Snap }
 import ./draw
-import ./game { Game }
+import ./game { Event, Game }
 import ./load
+import ./news { Notice }
 import ./umbrella { Plan, Umbrella }
 
 pub fn look(game: Game) -> Text {
@@ -12,6 +13,32 @@ pub fn look(game: Game) -> Text {
     {census.fallen} drops = {census.on_canopies} on canopies + {census.in_air} in the air + {census.on_ground} on the ground
 
     """
+}
+
+pub fn notice(event: Event) -> Notice {
+  text = match event {
+    :weather_changed(weather) => "Now it's {weather.description()}."
+    :opened(umbrella) => "Whump! {describe_umbrella(umbrella)} springs open."
+    :snapped(snap) => describe_snap(snap)
+    :replanted => "The town puts up a new umbrella."
+  }
+
+  Notice { audience: :everyone, text }
+}
+
+fn describe_umbrella(umbrella: Umbrella) -> Text {
+  "Umbrella {umbrella.number} ({umbrella.builder else "the town"}'s)"
+}
+
+fn describe_snap(snap: Snap) -> Text {
+  base = snap.base
+  others = snap.fallen.filter(each => each.number != base.number).map(each => "{each.number}")
+  company = if others.is_empty() { "" } else { " Down with it: {others.join(", ")}." }
+  "Crack! {describe_umbrella(base)} snaps off, at load {snap.load}/{base.strength}.{company}"
+}
+
+pub fn addition(builder: Str, number: Int, plan: Plan) -> Text {
+  "{builder} fixes umbrella {number} to the {plan.side.name} tip of {plan.parent}."
 }
 
 pub fn refusal(reason: Refusal, plan: Plan) -> Text {

@@ -1,36 +1,63 @@
 // The state that all connections share. A change runs on a draft, so if it fails or panics, the
 // state stays as it was and the other connections carry on.
-import shared_state { SharedState, Table, Visitor }
+import shared_state { SharedState, Table, Tx, Visitor }
+import tasks
 import ./contraption { Refusal }
 import ./game { Game }
+import ./news { News, Notice }
+import ./report
 import ./umbrella { Plan }
 
 pub shared port Shared = SharedState<State>
 
+// Wakes the connections when there may be something to send.
+pub const changed = tasks.Notify.new()
+
 pub type State {
   pub readonly game: Frozen<Game>,  // so that only a change to the game has to copy it
+  pub readonly news: News = News(),
   players: Table<Text, Bool> = Table(),
 }
 
-fn State.visit_tables(edit self, edit visitor: Visitor) { @players.visit(edit visitor) }
+fn State.visit_tables(edit self, edit visitor: Visitor) {
+  @news.visit_tables(edit visitor)
+  @players.visit(edit visitor)
+}
 
 pub fn new(seed: Int) -> SharedState<State> {
   shared_state.new(State { game: Frozen.of(game.new(seed)) }, State.visit_tables)
 }
 
-pub fn State.tick(edit self) { _ = @game.edit_value(game => game.tick()) }
-
-pub fn State.add(edit self, plan: Plan, builder: Str) -> Int fails Refusal {
-  @game.edit_value(game => game.add(plan, builder))
+fn State.post(edit self, edit tx: Tx, take notice: Notice) {
+  @news.post(notice)
+  tx.wake_all(changed)
 }
 
-// Returns false if someone in the square already has this name.
-pub fn State.join(edit self, name: Str) -> Bool {
-  if @players.has(name) { return false }
+pub fn State.tick(edit self, edit tx: Tx) {
+  for event in @game.edit_value(game => game.tick()) { @post(edit tx, report.notice(event)) }
+}
+
+pub fn State.add(edit self, edit tx: Tx, plan: Plan, builder: Str) -> Int fails Refusal {
+  number = @game.edit_value(game => game.add(plan, builder))
+  @post(edit tx, Notice {
+    audience: :all_but(builder),
+    text: report.addition(builder, number, plan),
+  })
+
+  number
+}
+
+// Returns the new player's place in the news, or none if someone in the square has this name.
+pub fn State.join(edit self, edit tx: Tx, name: Str) -> Int? {
+  if @players.has(name) { return none }
   @players.put(name, true)
-  true
+  @post(edit tx, Notice { audience: :everyone, text: "{name} drops in." })
+  @news.end()
 }
 
-pub fn State.leave(edit self, name: Str) { @players.remove(name) }
+pub fn State.leave(edit self, edit tx: Tx, name: Str) {
+  @players.remove(name)
+  @post(edit tx, Notice { audience: :everyone, text: "{name} leaves." })
+}
 
 pub fn State.player_names(self) -> List<Text> { @players.keys().sorted() }

@@ -1,4 +1,4 @@
-// Handles one connection: it asks for a name, and then answers each line.
+// Handles one connection: it asks for a name, and then answers each line and passes on the news.
 import net
 import shared_state
 import tasks
@@ -17,19 +17,35 @@ pub const options: listener.Options = listener.Options {
 }
 
 // However a connection ends, its Player is dropped, and that frees the name.
-unique type Player { name: Text } cleanup leave(name)
+unique type Player { name: Text, place_in_news: Int } cleanup leave(name)
 
-fn leave(name: Str) { shared_state.change(Shared, (state, _) => state.leave(name)) }
+fn leave(name: Str) {
+  shared_state.change(Shared, (state, tx) => state.leave(edit tx, name))
+}
+
+fn Player.is_behind(self) -> Bool {
+  shared_state.read(Shared, state => state.news.end() != @place_in_news)
+}
+
+// Returns what the player has yet to be sent.
+fn Player.catch_up(edit self) -> Text {
+  (text, place) =
+    shared_state.read(Shared, state => (state.news.since(@place_in_news, @name), state.news.end()))
+  @place_in_news = place
+  text
+}
 
 pub fn handle_connection(edit connection: listener.Connection) {
   connection.send("The Branching Umbrella. It's raining. What's your name?\n")
-  player = admit(edit connection) else return
+  var player = admit(edit connection) else return
   connection.idle_timeout = forever  // A player may only listen. TCP keepalive drops a dead one.
   connection.read_timeout = 60s
   connection.send("Welcome, {player.name}. Type help for the commands.\n")
   loop {
+    connection.send(player.catch_up())
     connection.mark_idle()  // A shutdown doesn't wait for a connection that is between requests.
-    line = connection.read_line(max_line_size)
+    line =
+      connection.read_line_or(max_line_size, state.changed, () => player.is_behind()) else continue
     if line.trim().is_empty() { continue }
 
     request = command.parse(line) catch e {
@@ -58,7 +74,7 @@ fn answer(request: Command, name: Str) -> Text {
 }
 
 fn add(plan: Plan, name: Str) -> Text {
-  number = shared_state.change(Shared, (state, _) => state.add(plan, name)) catch reason {
+  number = shared_state.change(Shared, (state, tx) => state.add(edit tx, plan, name)) catch reason {
     return report.refusal(reason, plan)
   }
 
@@ -74,7 +90,8 @@ fn admit(edit connection: listener.Connection) -> Player? {
       return none
     }
 
-    if shared_state.change(Shared, (state, _) => state.join(name)) { return Player { name } }
+    place = shared_state.change(Shared, (state, tx) => state.join(edit tx, name))
+    if place is some(place_in_news) { return Player { name, place_in_news } }
     connection.send("{name} is here already. What else can we call you?\n")
   }
 }
