@@ -1,4 +1,5 @@
 // Draws the square in plain ASCII, so that any line-by-line client can show it.
+import ./crowd { Pedestrian }
 import ./shape { Point, Side, Wind, height, width }
 import ./square { Square, Wreck }
 import ./umbrella { Umbrella }
@@ -29,7 +30,7 @@ fn Picture.text(self) -> Text {
   text
 }
 
-pub fn picture(square: Square, wind: Wind) -> Text {
+pub fn picture(square: Square, pedestrians: [Pedestrian], wind: Wind) -> Text {
   var picture = Picture {}
   for drop in square.air { picture.draw_drop(drop, wind) }
   for wreck in square.wrecks { picture.draw_wreck(wreck) }
@@ -49,7 +50,17 @@ pub fn picture(square: Square, wind: Wind) -> Text {
     if not each.is_open { picture.put(each.perch(), '!') }
   }
 
-  "{picture.text()}{"=".repeat(width)}\n"
+  for each in pedestrians { picture.draw_pedestrian(each) }
+  "{picture.text()}{pavement()}\n"
+}
+
+fn pavement() -> Text {
+  List.filled_by(width, x => if crowd.doors.has(x) { u8('H') } else { '=' }).utf8_lossy()
+}
+
+fn Picture.draw_pedestrian(edit self, pedestrian: Pedestrian) {
+  @put(Point { x: pedestrian.x, y: crowd.head_row }, if pedestrian.is_wet { 'x' } else { '@' })
+  @put(Point { x: pedestrian.x, y: 0 }, if pedestrian.x % 2 == 0 { 'A' } else { 'I' })
 }
 
 // Several drops in one cell make a stream.

@@ -2,16 +2,22 @@
 // give the same game.
 import random { Rng }
 import ./contraption { Refusal, Snap }
+import ./crowd { Crowd }
 import ./square { Square }
 import ./umbrella { Plan, Umbrella }
 import ./weather { Weather }
 
-pub type Game { pub readonly square: Square, pub readonly weather: Weather, rng: Rng }
+pub type Game {
+  pub readonly square: Square,
+  pub readonly weather: Weather,
+  pub readonly crowd: Crowd,
+  rng: Rng,
+}
 
 pub type Event = weather_changed(Weather) | opened(Umbrella) | snapped(Snap) | replanted
 
 pub fn new(seed: Int) -> Game {
-  Game { square: square.new(), weather: Weather(), rng: random.new(seed) }
+  Game { square: square.new(), weather: Weather(), crowd: Crowd(), rng: random.new(seed) }
 }
 
 pub fn Game.add(edit self, plan: Plan, builder: Str) -> Int fails Refusal {
@@ -26,5 +32,8 @@ pub fn Game.tick(edit self) -> List<Event> {
   drops = @weather.new_drops(edit @rng)
   for opened in @square.rain(drops, @weather.wind) { events.push(:opened(opened)) }
   for snap in @square.settle(@weather.wind) { events.push(:snapped(snap)) }
+
+  _ = @crowd.walk(@square.air, @square.contraption.umbrellas, @weather.wind)
+  @crowd.start_errand(edit @rng)
   events
 }

@@ -7,9 +7,10 @@ import ./news { Notice }
 import ./umbrella { Plan, Umbrella }
 
 pub fn look(game: Game) -> Text {
+  picture = draw.picture(game.square, game.crowd.pedestrians, game.weather.wind)
   census = game.square.census()
   """
-    {draw.picture(game.square, game.weather.wind)}It's {game.weather.description()}.
+    {picture}It's {game.weather.description()}.
     {census.fallen} drops = {census.on_canopies} on canopies + {census.in_air} in the air + {census.on_ground} on the ground
 
     """

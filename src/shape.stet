@@ -44,6 +44,13 @@ pub fn Canopy.covers(self, point: Point) -> Bool {
   (point.y == @hub.y and distance <= @radius) or (point.y == @hub.y + 1 and distance < @radius)
 }
 
+// Whether it's in the way of the rain that's heading for `point`.
+pub fn Canopy.shelters(self, point: Point, wind: Wind) -> Bool {
+  var shadow = @hub
+  while shadow.y > point.y { shadow = shadow.blown(wind) }
+  point.y < @hub.y and (point.x - shadow.x).abs() <= @radius
+}
+
 // Canopies side by side need a free cell between them, or each would pour into the other forever.
 pub fn Canopy.crowds(self, other: Canopy) -> Bool {
   (@hub.y - other.hub.y).abs() <= 1 and (@hub.x - other.hub.x).abs() <= @radius + other.radius + 1

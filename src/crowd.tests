@@ -1,0 +1,50 @@
+import ./shape { Canopy }
+
+// An open umbrella whose rim is in row 9, and reaches 3 columns each way from `x`.
+fn overhead(x: Int, builder: Str) -> Umbrella {
+  Umbrella {
+    ..umbrella.on_the_mast(),
+    builder,
+    canopy: Canopy { hub: Point { x, y: 9 }, radius: 3, tilt: none },
+  }
+}
+
+// Sends the baker from column 11 to 19, with the same drops in the air at every step.
+fn errand(air: [Point], umbrellas: [Umbrella], wind: Wind) -> Pedestrian {
+  var crowd = Crowd { pedestrians: [Pedestrian("the baker", 11, 19)] }
+  for _ in 0..7 { expect crowd.walk(air, umbrellas, wind).is_empty() }
+  [arrived] = crowd.walk(air, umbrellas, wind) else panic("the baker didn't arrive")
+  expect crowd.pedestrians.is_empty()
+  arrived
+}
+
+test "one drop on the head or the feet makes a pedestrian wet" {
+  expect errand([Point { x: each(12, 19), y: each(0, 1) }], [], 0).is_wet
+  expect not errand([Point { x: 15, y: 2 }, Point { x: 20, y: 1 }], [], 0).is_wet
+}
+
+test "the helpers are the builders of the open canopies on the way" {
+  umbrellas = [
+    overhead(9, "ann"),
+    overhead(16, "ann"),
+    overhead(22, "bo"),
+    overhead(23, "cy"),
+    Umbrella { ..overhead(15, "di"), is_open: false },
+    Umbrella { ..overhead(15, "nobody"), builder: none },
+  ]
+  expect errand([], umbrellas, 0).helpers == Set.of(["ann", "bo"])
+}
+
+test "the wind moves the shelter" {
+  umbrellas = [overhead(4, "ann"), overhead(27, "bo")]
+  expect errand([], umbrellas, each(-1, 0)).helpers.is_empty()
+  expect errand([], umbrellas, 2).helpers == Set.of(["ann"])
+  expect errand([], umbrellas, -2).helpers == Set.of(["bo"])
+}
+
+test "errands go both ways between doors, and use every door" {
+  var crowd = Crowd(), rng = random.new(1)
+  for _ in 0..4000 { crowd.start_errand(edit rng) }
+  expect Set.of(crowd.pedestrians.map(each => each.goal - each.x)) == Set.of([-16, -8, 8, 16])
+  expect Set.of(crowd.pedestrians.map(each => each.goal)) == Set.of(doors)
+}
