@@ -4,7 +4,7 @@ import ./umbrella { Model, Plan }
 
 pub const max_name_size = 16
 
-pub type Command = look | add(Plan) | joints | who | help | quit
+pub type Command = look | add(Plan) | joints | scores | who | help | quit
 pub type ParseError = unknown_command | bad_plan
 
 pub const add_usage = "add NUMBER left|right [up|out|down] [small|medium|large]"
@@ -14,6 +14,7 @@ pub const help = """
   {add_usage}
            fix a folded umbrella to a rib tip, as in: add 1 left down large
   joints   the load on each joint
+  scores   who has kept the most pedestrians dry
   who      who is in the square
   help     this list
   quit     leave
@@ -22,6 +23,8 @@ pub const help = """
   points up sheds to both sides. One that leans out, or hangs down, sheds outward.
   A free rib tip is o, and a taken one is +. Weight that's off to one side of a
   joint strains it most, and water and wind add to that.
+  Pedestrians walk between doors (H). One drop turns a dry one (@) wet (x). If one
+  arrives dry, every builder who sheltered them on the way gets a credit.
 
   """
 
@@ -42,6 +45,7 @@ pub fn parse(line: [u8]) -> Command fails ParseError {
     ["look"] => :look
     ["add", ..] => :add(parse_plan(words[1..]) else fail ParseError.bad_plan)
     ["joints"] => :joints
+    ["scores"] => :scores
     ["who"] => :who
     ["help"] => :help
     ["quit"] => :quit

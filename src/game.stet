@@ -2,7 +2,8 @@
 // give the same game.
 import random { Rng }
 import ./contraption { Refusal, Snap }
-import ./crowd { Crowd }
+import ./credits { Credits }
+import ./crowd { Crowd, Pedestrian }
 import ./square { Square }
 import ./umbrella { Plan, Umbrella }
 import ./weather { Weather }
@@ -11,13 +12,25 @@ pub type Game {
   pub readonly square: Square,
   pub readonly weather: Weather,
   pub readonly crowd: Crowd,
+  pub readonly credits: Credits,
   rng: Rng,
 }
 
-pub type Event = weather_changed(Weather) | opened(Umbrella) | snapped(Snap) | replanted
+pub type Event =
+  | weather_changed(Weather)
+  | opened(Umbrella)
+  | snapped(Snap)
+  | replanted
+  | kept_dry(Pedestrian)
 
 pub fn new(seed: Int) -> Game {
-  Game { square: square.new(), weather: Weather(), crowd: Crowd(), rng: random.new(seed) }
+  Game {
+    square: square.new(),
+    weather: Weather(),
+    crowd: Crowd(),
+    credits: Credits(),
+    rng: random.new(seed),
+  }
 }
 
 pub fn Game.add(edit self, plan: Plan, builder: Str) -> Int fails Refusal {
@@ -33,7 +46,10 @@ pub fn Game.tick(edit self) -> List<Event> {
   for opened in @square.rain(drops, @weather.wind) { events.push(:opened(opened)) }
   for snap in @square.settle(@weather.wind) { events.push(:snapped(snap)) }
 
-  _ = @crowd.walk(@square.air, @square.contraption.umbrellas, @weather.wind)
+  for arrived in @crowd.walk(@square.air, @square.contraption.umbrellas, @weather.wind) {
+    if @credits.award(arrived) { events.push(:kept_dry(arrived)) }
+  }
+
   @crowd.start_errand(edit @rng)
   events
 }

@@ -36,7 +36,7 @@ test "through a long game, the counts add up and umbrellas keep opening and fall
           change -= snap.fallen.size
         }
         :replanted => change += 1
-        :weather_changed(_) => {}
+        :weather_changed(_) | :kept_dry(_) => {}
       }
     }
 
@@ -47,4 +47,25 @@ test "through a long game, the counts add up and umbrellas keep opening and fall
   }
 
   expect openings > 20 and snaps > 3
+}
+
+test "a builder's credits are the pedestrians who arrived dry with their help" {
+  var game = new(1), rng = random.new(7), expected = Map<Text, Int>()
+  for _ in 0..4000 {
+    game.add_anything(edit rng, ["ann", "bo"][rng.below(2)])
+    walking = game.crowd.pedestrians
+    _ = game.tick()
+
+    // This takes each pedestrian's last step again, apart from the game.
+    for each in walking {
+      var pedestrian = copy each
+      pedestrian.walk(game.square.air, game.square.contraption.umbrellas, game.weather.wind)
+      if pedestrian.x != pedestrian.goal or pedestrian.is_wet { continue }
+      for name in pedestrian.helpers { expected.increment(name) }
+    }
+
+    expect Map.of_pairs(game.credits.ranking()) == expected
+  }
+
+  expect game.credits.of("ann") > 0 and game.credits.of("bo") > 0
 }

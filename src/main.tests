@@ -149,6 +149,25 @@ test "a lopsided branch snaps, and leaves the picture" with scenarios {
   })
 }
 
+test "a builder is credited for each pedestrian kept dry, and keeps that on coming back"
+    with scenarios {
+  with_server(() => {
+    join("bo")
+    join("ann")
+    _ = send("ann", "add 1 left down large\n")
+    wait(3m)
+    thanks = send("ann", "quit\n").count("* You kept ")
+    expect thanks > 1
+    expect not receive("bo").contains("You kept")
+
+    close("ann")
+    join("ann")
+    leaders = "{"{thanks}".pad_start(6)} ann\n"
+    expect send("ann", "scores\n") == "{leaders}You have kept {thanks} pedestrians dry.\n"
+    expect send("bo", "scores\n").ends_with("{leaders}You have kept 0 pedestrians dry.\n")
+  })
+}
+
 test "a player who stops reading doesn't hold up the others" with scenarios {
   with_server(() => {
     join("ann")

@@ -4,13 +4,13 @@ import shared_state { Queue, Visitor }
 
 const max_notices = 1000
 
-pub type Audience = everyone | all_but(Text) | only(Text)
+pub type Audience = everyone | all_but(Text) | only(Set<Text>)
 
 fn Audience.includes(self, name: Str) -> Bool {
   match self {
     :everyone => true
     :all_but(other) => other != name
-    :only(other) => other == name
+    :only(names) => names.has(name)
   }
 }
 
@@ -48,7 +48,7 @@ test "a reader gets the notices that are meant for them" {
   var news = News()
   news.post(Notice { audience: :everyone, text: "one" })
   news.post(Notice { audience: :all_but("ann"), text: "two" })
-  news.post(Notice { audience: :only("ann"), text: "three" })
+  news.post(Notice { audience: :only(Set.of(["ann", "cy"])), text: "three" })
   expect news.since(0, "ann") == "* one\n* three\n"
   expect news.since(1, "bo") == "* two\n"
   expect news.since(news.end(), "ann") == ""

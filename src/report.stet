@@ -1,10 +1,13 @@
 // What the server says about the game.
 import ./contraption { Refusal, Snap }
+import ./credits { Credits }
 import ./draw
 import ./game { Event, Game }
 import ./load
 import ./news { Notice }
 import ./umbrella { Plan, Umbrella }
+
+const leaders_shown = 10
 
 pub fn look(game: Game) -> Text {
   picture = draw.picture(game.square, game.crowd.pedestrians, game.weather.wind)
@@ -22,9 +25,13 @@ pub fn notice(event: Event) -> Notice {
     :opened(umbrella) => "Whump! {describe_umbrella(umbrella)} springs open."
     :snapped(snap) => describe_snap(snap)
     :replanted => "The town puts up a new umbrella."
+    :kept_dry(pedestrian) => "You kept {pedestrian.title} dry. +1"
   }
 
-  Notice { audience: :everyone, text }
+  Notice {
+    audience: if event is :kept_dry(pedestrian) { :only(pedestrian.helpers) } else { :everyone },
+    text,
+  }
 }
 
 fn describe_umbrella(umbrella: Umbrella) -> Text {
@@ -78,6 +85,15 @@ fn describe_twist(twist: Int) -> Str {
 fn describe_water(umbrella: Umbrella) -> Text {
   if umbrella.is_open { return umbrella.drops().with_noun("drop", "drops") }
   "folded, {umbrella.drops()}/{umbrella.model.drops_to_open} drops"
+}
+
+pub fn scores(credits: Credits, reader: Str) -> Text {
+  var text = ""
+  for (name, count) in credits.ranking().first_items(leaders_shown) {
+    text.add("{"{count}".pad_start(6)} {name}\n")
+  }
+
+  "{text}You have kept {credits.of(reader).with_noun("pedestrian", "pedestrians")} dry.\n"
 }
 
 pub fn who(names: [Text]) -> Text { "In the square: {names.join(", ")}.\n" }

@@ -8,6 +8,9 @@ import ./news { News, Notice }
 import ./report
 import ./umbrella { Plan }
 
+// Credits are never forgotten, so once this many names have some, no new name is let in.
+const max_builders = 10_000
+
 pub shared port Shared = SharedState<State>
 
 // Wakes the connections when there may be something to send.
@@ -47,9 +50,16 @@ pub fn State.add(edit self, edit tx: Tx, plan: Plan, builder: Str) -> Int fails 
   number
 }
 
-// Returns the new player's place in the news, or none if someone in the square has this name.
-pub fn State.join(edit self, edit tx: Tx, name: Str) -> Int? {
-  if @players.has(name) { return none }
+pub type JoinError = name_in_use | too_many_builders
+
+// Returns the new player's place in the news.
+pub fn State.join(edit self, edit tx: Tx, name: Str, builder_limit: Int = max_builders) -> Int
+    fails JoinError {
+  if @players.has(name) { fail JoinError.name_in_use }
+  if @game.credits.builder_count() >= builder_limit and @game.credits.of(name) == 0 {
+    fail JoinError.too_many_builders
+  }
+
   @players.put(name, true)
   @post(edit tx, Notice { audience: :everyone, text: "{name} drops in." })
   @news.end()
@@ -61,3 +71,14 @@ pub fn State.leave(edit self, edit tx: Tx, name: Str) {
 }
 
 pub fn State.player_names(self) -> List<Text> { @players.keys().sorted() }
+
+test "once enough builders have credits, only they are let in" {
+  var state = State { game: Frozen.of(game.new(1)) }, tx = Tx.for_test()
+  _ = state.add(edit tx, Plan { parent: 1, side: :left, pose: :down, model: :large }, "ann")
+  _ = state.join(edit tx, "bo", builder_limit: 1)
+  while state.game.credits.of("ann") == 0 { state.tick(edit tx) }
+
+  expect state.join(edit tx, "cy", builder_limit: 1) fails :too_many_builders
+  _ = state.join(edit tx, "ann", builder_limit: 1)
+  expect state.player_names() == ["ann", "bo"]
+}

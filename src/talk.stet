@@ -67,6 +67,7 @@ fn answer(request: Command, name: Str) -> Text {
     :look => shared_state.read(Shared, state => report.look(state.game.value))
     :add(plan) => add(plan, name)
     :joints => shared_state.read(Shared, state => report.joints(state.game.value))
+    :scores => shared_state.read(Shared, state => report.scores(state.game.credits, name))
     :who => shared_state.read(Shared, state => report.who(state.player_names()))
     :help => command.help
     :quit => "Stay dry.\n"
@@ -90,9 +91,16 @@ fn admit(edit connection: listener.Connection) -> Player? {
       return none
     }
 
-    place = shared_state.change(Shared, (state, tx) => state.join(edit tx, name))
-    if place is some(place_in_news) { return Player { name, place_in_news } }
-    connection.send("{name} is here already. What else can we call you?\n")
+    place_in_news = shared_state.change(Shared, (state, tx) => state.join(edit tx, name)) catch e {
+      connection.send(match e {
+        :name_in_use => "{name} is here already. What else can we call you?\n"
+        :too_many_builders => "The list of builders is full. What name have you built under?\n"
+      })
+
+      continue
+    }
+
+    return Player { name, place_in_news }
   }
 }
 
