@@ -4,13 +4,14 @@ import ./umbrella { Model, Plan }
 
 pub const max_name_size = 16
 
-pub type Command = look | add(Plan) | joints | scores | who | help | quit
+pub type Command = look | watch | add(Plan) | joints | scores | who | help | quit
 pub type ParseError = unknown_command | bad_plan
 
 pub const add_usage = "add NUMBER left|right [up|out|down] [small|medium|large]"
 
 pub const help = """
   look     draw the square
+  watch    keep drawing it, until you press Enter
   {add_usage}
            fix a folded umbrella to a rib tip, as in: add 1 left down large
   joints   the load on each joint
@@ -43,6 +44,7 @@ pub fn parse(line: [u8]) -> Command fails ParseError {
   words = text.words().list()
   match words {
     ["look"] => :look
+    ["watch"] => :watch
     ["add", ..] => :add(parse_plan(words[1..]) else fail ParseError.bad_plan)
     ["joints"] => :joints
     ["scores"] => :scores

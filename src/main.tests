@@ -168,6 +168,19 @@ test "a builder is credited for each pedestrian kept dry, and keeps that on comi
   })
 }
 
+test "watch sends a picture every second, until the next line" with scenarios {
+  with_server(() => {
+    join("ann")
+    expect send("ann", "watch\n").count(" drops = ") == 1
+    wait(10s)
+    expect receive("ann").count(" drops = ") == 10
+
+    expect send("ann", "who\n") == "In the square: ann.\n"
+    wait(10s)
+    expect receive("ann") == ""
+  })
+}
+
 test "a player who stops reading doesn't hold up the others" with scenarios {
   with_server(() => {
     join("ann")

@@ -11,6 +11,8 @@ import ./umbrella { Plan }
 // Credits are never forgotten, so once this many names have some, no new name is let in.
 const max_builders = 10_000
 
+const ticks_per_frame = 2
+
 pub shared port Shared = SharedState<State>
 
 // Wakes the connections when there may be something to send.
@@ -19,6 +21,7 @@ pub const changed = tasks.Notify.new()
 pub type State {
   pub readonly game: Frozen<Game>,  // so that only a change to the game has to copy it
   pub readonly news: News = News(),
+  ticks: Int = 0,
   players: Table<Text, Bool> = Table(),
 }
 
@@ -38,7 +41,12 @@ fn State.post(edit self, edit tx: Tx, take notice: Notice) {
 
 pub fn State.tick(edit self, edit tx: Tx) {
   for event in @game.edit_value(game => game.tick()) { @post(edit tx, report.notice(event)) }
+  @ticks += 1
+  tx.wake_all(changed)
 }
+
+// The number of the picture that a watcher should have now.
+pub fn State.frame(self) -> Int { @ticks / ticks_per_frame }
 
 pub fn State.add(edit self, edit tx: Tx, plan: Plan, builder: Str) -> Int fails Refusal {
   number = @game.edit_value(game => game.add(plan, builder))

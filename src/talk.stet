@@ -5,7 +5,7 @@ import tasks
 import server/listener
 import ./command { Command }
 import ./report
-import ./state { Shared }
+import ./state { Shared, State }
 import ./umbrella { Plan }
 
 const max_line_size = 256
@@ -17,21 +17,33 @@ pub const options: listener.Options = listener.Options {
 }
 
 // However a connection ends, its Player is dropped, and that frees the name.
-unique type Player { name: Text, place_in_news: Int } cleanup leave(name)
+unique type Player {
+  name: Text,
+  place_in_news: Int,
+  is_watching: Bool = false,
+  last_frame: Int? = none,  // the last one that was sent since they began to watch
+} cleanup leave(name)
 
 fn leave(name: Str) {
   shared_state.change(Shared, (state, tx) => state.leave(edit tx, name))
 }
 
+fn Player.wants_frame(self, state: State) -> Bool { @is_watching and @last_frame != state.frame() }
+
 fn Player.is_behind(self) -> Bool {
-  shared_state.read(Shared, state => state.news.end() != @place_in_news)
+  shared_state.read(Shared, state => state.news.end() != @place_in_news or @wants_frame(state))
 }
 
-// Returns what the player has yet to be sent.
+// Returns what the player has yet to be sent. A slow watcher skips to the latest picture, and the
+// news comes after it so as not to be scrolled away at once.
 fn Player.catch_up(edit self) -> Text {
-  (text, place) =
-    shared_state.read(Shared, state => (state.news.since(@place_in_news, @name), state.news.end()))
+  (text, place, frame) = shared_state.read(Shared, state => {
+    picture = if @wants_frame(state) { report.look(state.game.value) } else { "" }
+    (picture + state.news.since(@place_in_news, @name), state.news.end(), state.frame())
+  })
+
   @place_in_news = place
+  @last_frame = if @is_watching { frame } else { none }
   text
 }
 
@@ -46,6 +58,8 @@ pub fn handle_connection(edit connection: listener.Connection) {
     connection.mark_idle()  // A shutdown doesn't wait for a connection that is between requests.
     line =
       connection.read_line_or(max_line_size, state.changed, () => player.is_behind()) else continue
+
+    player.is_watching = false
     if line.trim().is_empty() { continue }
 
     request = command.parse(line) catch e {
@@ -57,17 +71,21 @@ pub fn handle_connection(edit connection: listener.Connection) {
       continue
     }
 
-    connection.send(answer(request, player.name))
+    connection.send(player.answer(request))
     if request is :quit { return }
   }
 }
 
-fn answer(request: Command, name: Str) -> Text {
+fn Player.answer(edit self, request: Command) -> Text {
   match request {
     :look => shared_state.read(Shared, state => report.look(state.game.value))
-    :add(plan) => add(plan, name)
+    :watch => {
+      @is_watching = true
+      "Press Enter to stop watching.\n"
+    }
+    :add(plan) => add(plan, @name)
     :joints => shared_state.read(Shared, state => report.joints(state.game.value))
-    :scores => shared_state.read(Shared, state => report.scores(state.game.credits, name))
+    :scores => shared_state.read(Shared, state => report.scores(state.game.credits, @name))
     :who => shared_state.read(Shared, state => report.who(state.player_names()))
     :help => command.help
     :quit => "Stay dry.\n"
