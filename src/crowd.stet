@@ -8,7 +8,7 @@ pub const doors: [Int] = [3, 11, 19, 27, 35, 43, 51, 59, 67, 75]
 // A pedestrian takes up this row and the one below it.
 pub const head_row = 1
 
-const ticks_between_errands = 8  // on average
+const ticks_between_errands = 5  // on average
 
 const passers_by: [Str] = [
   "the baker", "the mayor", "a violinist", "the postman", "a bride", "the librarian",

@@ -76,7 +76,7 @@ test "an umbrella is added folded, and the rain opens it" with scenarios {
     expect send("ann", "add 1 left down large\n")
       == "Umbrella 2 is yours. It needs 16 drops to open.\n"
     expect send("ann", "joints\n") == """
-      1 mast          the town         load 262/1600  leans left  0 drops
+      1 mast          the town         load 262/1100  leans left  0 drops
        2 left         ann              load 50/700    balanced    folded, 0/16 drops
 
       """
@@ -136,15 +136,30 @@ fn build(plan: Str) -> Text {
   receive("ann")
 }
 
-test "a lopsided branch snaps, and leaves the picture" with scenarios {
+test "a lopsided branch snaps, and leaves the rest standing" with scenarios {
+  with_server(() => {
+    join("ann")
+    for plan in ["1 left down large", "1 right out large", "3 right out large"] {
+      expect not build(plan).contains("Crack!")
+    }
+
+    heard = build("4 right out large")
+    expect heard.contains("* Crack! Umbrella 3 (ann's) snaps off, at load ")
+    expect heard.contains("/700. Down with it: 4, 5.\n")
+    expect send("ann", "joints\n").lines().size == 2
+  })
+}
+
+test "with no counterweight the mast snaps, and the town starts again" with scenarios {
   with_server(() => {
     join("ann")
     expect not build("1 right out large").contains("Crack!")
     expect not build("2 right out large").contains("Crack!")
 
     heard = build("3 right out large")
-    expect heard.contains("* Crack! Umbrella 2 (ann's) snaps off, at load ")
-    expect heard.contains("/700. Down with it: 3, 4.\n")
+    expect heard.contains("* Crack! Umbrella 1 (the town's) snaps off, at load ")
+    expect heard.contains("/1100. Down with it: 2, 3, 4.\n")
+    expect heard.contains("* The town puts up a new umbrella.\n")
     expect send("ann", "joints\n").lines().size == 1
   })
 }

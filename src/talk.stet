@@ -52,7 +52,8 @@ pub fn handle_connection(edit connection: listener.Connection) {
   var player = admit(edit connection) else return
   connection.idle_timeout = forever  // A player may only listen. TCP keepalive drops a dead one.
   connection.read_timeout = 60s
-  connection.send("Welcome, {player.name}. Type help for the commands.\n")
+  connection.send(player.answer(:look))
+  connection.send("Welcome, {player.name}. Type help, or try: add 1 left down large\n")
   loop {
     connection.send(player.catch_up())
     connection.mark_idle()  // A shutdown doesn't wait for a connection that is between requests.

@@ -9,7 +9,7 @@ pub table Model | radius: Int | drops_to_open: Int | weight: Int | rib_strength:
   giant         | 9           | 0                  | 100         | 700  // Only the town has one of these, and puts it up open.
 }
 
-const mast_strength = 1600
+const mast_strength = 1100
 
 // The drops on each half of a canopy.
 pub data Water { left: Size = 0, right: Size = 0 }
