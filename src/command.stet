@@ -23,7 +23,7 @@ pub const help = """
   A folded umbrella (!) springs open when enough water lands on it. One that
   points up sheds to both sides. One that leans out, or hangs down, sheds outward.
   A free rib tip is o, and a taken one is +. Weight that's off to one side of a
-  joint strains it most, and water and wind add to that.
+  joint strains it most, and water and wind add to that. Joints slowly rust.
 
   Pedestrians walk between doors (H). One drop turns a dry one (@) wet (x). If
   one arrives dry, every builder who sheltered them on the way gets a credit.

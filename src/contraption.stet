@@ -12,6 +12,11 @@ pub type Contraption { pub readonly umbrellas: List<Umbrella> = [] }
   // Only a snap brings an umbrella down.
   claim every method except [snap] { all_still_stand(old @umbrellas, @umbrellas) }
 
+  // Only rust changes a joint's strength.
+  claim every method except [snap, rust] {
+    every i, was in old @umbrellas { @umbrellas[i].strength == was.strength }
+  }
+
   // An umbrella only opens once it has enough water.
   claim every method { opens_only_when_wet(old @umbrellas, @umbrellas) }
 
@@ -32,7 +37,12 @@ pub spec fn water_on(umbrellas: [Umbrella]) -> Int {
 
 spec fn all_still_stand(before: [Umbrella], after: [Umbrella]) -> Bool {
   before.size <= after.size and every i in 0..before.size {
-    after[i] == Umbrella { ..before[i], is_open: after[i].is_open, water: after[i].water }
+    after[i] == Umbrella {
+      ..before[i],
+      is_open: after[i].is_open,
+      water: after[i].water,
+      strength: after[i].strength,
+    }
   }
 }
 
@@ -125,6 +135,18 @@ pub fn Contraption.drain(edit self, edit air: List<Point>) {
   claim water_on(@umbrellas) + air.size == water_on(old @umbrellas) + (old air).size
 
   for edit each in @umbrellas { each.drain(edit air) }
+}
+
+// Weakens each joint at a rib tip. Without this, a contraption with no room left on it could
+// stand forever, and newcomers would have nothing to do.
+pub fn Contraption.rust(edit self) {
+  claim every i, was in old @umbrellas {
+    @umbrellas[i].strength == was.strength - if was.path.is_empty() { 0 } else { 1 }
+  }
+
+  for edit each in @umbrellas {
+    if not each.path.is_empty() { each.strength -= 1 }
+  }
 }
 
 pub data Snap {

@@ -8,11 +8,14 @@ import ./square { Square }
 import ./umbrella { Plan, Umbrella }
 import ./weather { Weather }
 
+const ticks_per_rust = 10
+
 pub type Game {
   pub readonly square: Square,
   pub readonly weather: Weather,
   pub readonly crowd: Crowd,
   pub readonly credits: Credits,
+  pub readonly ticks: Int = 0,
   rng: Rng,
 }
 
@@ -38,6 +41,9 @@ pub fn Game.add(edit self, plan: Plan, builder: Str) -> Int fails Refusal {
 }
 
 pub fn Game.tick(edit self) -> List<Event> {
+  @ticks += 1
+  if @ticks % ticks_per_rust == 0 { @square.rust() }
+
   var events = List<Event>()
   if @weather.advance(edit @rng) { events.push(:weather_changed(@weather)) }
   if @square.tidy() { events.push(:replanted) }

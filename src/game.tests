@@ -69,3 +69,19 @@ test "a builder's credits are the pedestrians who arrived dry with their help" {
 
   expect game.credits.of("ann") > 0 and game.credits.of("bo") > 0
 }
+
+test "rust frees every rib tip in the end, and spares the mast" {
+  var game = new(1), snaps = List<Snap>()
+  _ = game.add(Plan { parent: 1, side: :left, pose: :up, model: :small }, "ann")
+  for _ in 0..100 { _ = game.tick() }
+  expect game.square.contraption.umbrellas.map(each => each.strength) == [1100, 690]
+
+  for _ in 100..7000 {
+    for event in game.tick() {
+      if event is :snapped(snap) { snaps.push(snap) }
+    }
+  }
+
+  expect snaps is [snap] and snap.base.number == 2 and snap.load > snap.base.strength
+  expect game.square.contraption.umbrellas.map(each => each.strength) == [1100]
+}

@@ -144,8 +144,9 @@ test "a lopsided branch snaps, and leaves the rest standing" with scenarios {
     }
 
     heard = build("4 right out large")
-    expect heard.contains("* Crack! Umbrella 3 (ann's) snaps off, at load ")
-    expect heard.contains("/700. Down with it: 4, 5.\n")
+    expect heard.contains(
+      "* Crack! Umbrella 3 (ann's) snaps off, at load 694/690. Down with it: 4, 5.\n"
+    )
     expect send("ann", "joints\n").lines().size == 2
   })
 }

@@ -31,6 +31,8 @@ pub fn Square.add(edit self, plan: Plan, builder: Str) -> Int fails Refusal {
   @contraption.add(plan, builder)
 }
 
+pub fn Square.rust(edit self) { @contraption.rust() }
+
 // Moves the water on by one tick, with a new drop at the top of each of `columns`. Returns the
 // umbrellas that sprang open.
 pub fn Square.rain(edit self, columns: [Int], wind: Wind) -> List<Umbrella> {

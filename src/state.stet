@@ -21,7 +21,6 @@ pub const changed = tasks.Notify.new()
 pub type State {
   pub readonly game: Frozen<Game>,  // so that only a change to the game has to copy it
   pub readonly news: News = News(),
-  ticks: Int = 0,
   players: Table<Text, Bool> = Table(),
 }
 
@@ -41,12 +40,11 @@ fn State.post(edit self, edit tx: Tx, take notice: Notice) {
 
 pub fn State.tick(edit self, edit tx: Tx) {
   for event in @game.edit_value(game => game.tick()) { @post(edit tx, report.notice(event)) }
-  @ticks += 1
   tx.wake_all(changed)
 }
 
 // The number of the picture that a watcher should have now.
-pub fn State.frame(self) -> Int { @ticks / ticks_per_frame }
+pub fn State.frame(self) -> Int { @game.ticks / ticks_per_frame }
 
 pub fn State.add(edit self, edit tx: Tx, plan: Plan, builder: Str) -> Int fails Refusal {
   number = @game.edit_value(game => game.add(plan, builder))
