@@ -15,8 +15,9 @@ const ticks_per_frame = 2
 
 pub shared port Shared = SharedState<State>
 
-// Wakes the connections when there may be something to send.
-pub const changed = tasks.Notify.new()
+// The connections are woken once a tick, and send all the news since the last. Waking them for each
+// notice would cost a write for every pair of players when a crowd arrives.
+pub const ticked = tasks.Notify.new()
 
 pub type State {
   pub readonly game: Frozen<Game>,  // so that only a change to the game has to copy it
@@ -33,25 +34,17 @@ pub fn new(seed: Int) -> SharedState<State> {
   shared_state.new(State { game: Frozen.of(game.new(seed)) }, State.visit_tables)
 }
 
-fn State.post(edit self, edit tx: Tx, take notice: Notice) {
-  @news.post(notice)
-  tx.wake_all(changed)
-}
-
 pub fn State.tick(edit self, edit tx: Tx) {
-  for event in @game.edit_value(game => game.tick()) { @post(edit tx, report.notice(event)) }
-  tx.wake_all(changed)
+  for event in @game.edit_value(game => game.tick()) { @news.post(report.notice(event)) }
+  tx.wake_all(ticked)
 }
 
 // The number of the picture that a watcher should have now.
 pub fn State.frame(self) -> Int { @game.ticks / ticks_per_frame }
 
-pub fn State.add(edit self, edit tx: Tx, plan: Plan, builder: Str) -> Int fails Refusal {
+pub fn State.add(edit self, plan: Plan, builder: Str) -> Int fails Refusal {
   number = @game.edit_value(game => game.add(plan, builder))
-  @post(edit tx, Notice {
-    audience: :all_but(builder),
-    text: report.addition(builder, number, plan),
-  })
+  @news.post(Notice { audience: :all_but(builder), text: report.addition(builder, number, plan) })
 
   number
 }
@@ -59,32 +52,31 @@ pub fn State.add(edit self, edit tx: Tx, plan: Plan, builder: Str) -> Int fails 
 pub type JoinError = name_in_use | too_many_builders
 
 // Returns the new player's place in the news.
-pub fn State.join(edit self, edit tx: Tx, name: Str, builder_limit: Int = max_builders) -> Int
-    fails JoinError {
+pub fn State.join(edit self, name: Str, builder_limit: Int = max_builders) -> Int fails JoinError {
   if @players.has(name) { fail JoinError.name_in_use }
   if @game.credits.builder_count() >= builder_limit and @game.credits.of(name) == 0 {
     fail JoinError.too_many_builders
   }
 
   @players.put(name, true)
-  @post(edit tx, Notice { audience: :everyone, text: "{name} drops in." })
+  @news.post(Notice { audience: :everyone, text: "{name} drops in." })
   @news.end()
 }
 
-pub fn State.leave(edit self, edit tx: Tx, name: Str) {
+pub fn State.leave(edit self, name: Str) {
   @players.remove(name)
-  @post(edit tx, Notice { audience: :everyone, text: "{name} leaves." })
+  @news.post(Notice { audience: :everyone, text: "{name} leaves." })
 }
 
 pub fn State.player_names(self) -> List<Text> { @players.keys().sorted() }
 
 test "once enough builders have credits, only they are let in" {
   var state = State { game: Frozen.of(game.new(1)) }, tx = Tx.for_test()
-  _ = state.add(edit tx, Plan { parent: 1, side: :left, pose: :down, model: :large }, "ann")
-  _ = state.join(edit tx, "bo", builder_limit: 1)
+  _ = state.add(Plan { parent: 1, side: :left, pose: :down, model: :large }, "ann")
+  _ = state.join("bo", builder_limit: 1)
   while state.game.credits.of("ann") == 0 { state.tick(edit tx) }
 
-  expect state.join(edit tx, "cy", builder_limit: 1) fails :too_many_builders
-  _ = state.join(edit tx, "ann", builder_limit: 1)
+  expect state.join("cy", builder_limit: 1) fails :too_many_builders
+  _ = state.join("ann", builder_limit: 1)
   expect state.player_names() == ["ann", "bo"]
 }

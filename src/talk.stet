@@ -24,9 +24,7 @@ unique type Player {
   last_frame: Int? = none,  // the last one that was sent since they began to watch
 } cleanup leave(name)
 
-fn leave(name: Str) {
-  shared_state.change(Shared, (state, tx) => state.leave(edit tx, name))
-}
+fn leave(name: Str) { shared_state.change(Shared, (state, _) => state.leave(name)) }
 
 fn Player.wants_frame(self, state: State) -> Bool { @is_watching and @last_frame != state.frame() }
 
@@ -58,7 +56,7 @@ pub fn handle_connection(edit connection: listener.Connection) {
     connection.send(player.catch_up())
     connection.mark_idle()  // A shutdown doesn't wait for a connection that is between requests.
     line =
-      connection.read_line_or(max_line_size, state.changed, () => player.is_behind()) else continue
+      connection.read_line_or(max_line_size, state.ticked, () => player.is_behind()) else continue
 
     player.is_watching = false
     if line.trim().is_empty() { continue }
@@ -94,7 +92,7 @@ fn Player.answer(edit self, request: Command) -> Text {
 }
 
 fn add(plan: Plan, name: Str) -> Text {
-  number = shared_state.change(Shared, (state, tx) => state.add(edit tx, plan, name)) catch reason {
+  number = shared_state.change(Shared, (state, _) => state.add(plan, name)) catch reason {
     return report.refusal(reason, plan)
   }
 
@@ -110,7 +108,7 @@ fn admit(edit connection: listener.Connection) -> Player? {
       return none
     }
 
-    place_in_news = shared_state.change(Shared, (state, tx) => state.join(edit tx, name)) catch e {
+    place_in_news = shared_state.change(Shared, (state, _) => state.join(name)) catch e {
       connection.send(match e {
         :name_in_use => "{name} is here already. What else can we call you?\n"
         :too_many_builders => "The list of builders is full. What name have you built under?\n"
