@@ -9,6 +9,8 @@ The spec is a short brief, so these were decided here. The owner may want anothe
 - **How dry is dry?** Not one drop on the whole walk.
 - **Can the town's own umbrella fall?** Yes. Its mast is a joint like any other, and the town then
   puts up a new one.
+- **What frees a rib tip?** The spec has only snapping, and a light contraption could fill all the
+  room and never snap. So joints rust, and nobody can take an umbrella down.
 
 ## Rules that must always hold
 1. Every drop that has fallen is on a canopy, in the air or on the ground, and the counts add up.
@@ -19,3 +21,22 @@ The spec is a short brief, so these were decided here. The owner may want anothe
 5. A rib tip holds one umbrella. Nobody's umbrella is replaced by someone else's.
 6. I get one credit for each pedestrian that my umbrellas helped to keep dry, none for one who got
    wet, and I never lose a credit.
+
+## Other rules
+- A tick is half a second. In one, a drop falls a row and a pedestrian takes a step. The game goes
+  on while nobody is connected, and an absent builder's umbrellas still earn credits.
+- A joint at a rib tip loses 1 of its strength every ten ticks. The mast doesn't rust.
+- If several joints are overloaded, an outer one snaps before those that carry it, and the loads are
+  then worked out again. The water on what falls is spilled into the air.
+- The town's new umbrella goes up, already open, once the wrecks are cleared 24 ticks later.
+- A folded umbrella's weight is at its joint, and the wind has no hold on it. It keeps the space
+  that it will open into, and nothing can be fixed to it yet.
+- A canopy has to fit inside the picture, be above people's heads, and leave a free cell between
+  itself and its neighbors. Stems may cross anything.
+- A new umbrella gets the lowest free number, so numbers are used again after a fall.
+- Rain also falls just outside the picture, and those drops are in the counts.
+- A name is 1 to 16 ASCII letters or digits, and is turned to lower case. Anything else in place of
+  a name ends the connection, and so does a minute's silence there or in the middle of a line, or a
+  line of more than 256 bytes.
+- Once 10,000 names have credits, only those names are let in.
+- News begins with `* `. A player who falls 1,000 notices behind is told that they missed some.
