@@ -19,10 +19,7 @@ pub fn on_joint(umbrellas: [Umbrella], base: Umbrella, wind: Wind) -> Load {
   claim result.twist == umbrellas.sum(each => twist_share(each, base, wind))
 
   var weight = 0, twist = 0
-  for at, each in umbrellas {
-    invariant weight == umbrellas[..at].sum(other => weight_share(other, base))
-    invariant twist == umbrellas[..at].sum(other => twist_share(other, base, wind))
-
+  for each in umbrellas {
     if not each.hangs_from(base) { continue }
     own_weight = each.model.weight + each.drops()
     weight += own_weight

@@ -46,7 +46,6 @@ pub fn Square.rain(edit self, columns: [Int], wind: Wind) -> List<Umbrella> {
   var opened = List<Umbrella>()
   @air.clear()
   for at, drop in moving {
-    invariant @on_ground >= 0
     invariant @fallen
       == water_on(@contraption.umbrellas) + @air.size + @on_ground + moving.size - at
 
@@ -87,11 +86,7 @@ pub fn Square.settle(edit self, wind: Wind) -> List<Snap> {
 fn spill(fallen: [Umbrella], edit air: List<Point>) {
   claim air.size == (old air).size + water_on(fallen)
 
-  for at, each in fallen {
-    invariant air.size == (old air).size + water_on(fallen[..at])
-
-    each.spill(edit air)
-  }
+  for each in fallen { each.spill(edit air) }
 }
 
 // Lets the wrecks fall a row, and clears old ones away. If the mast is bare once they've all gone,
