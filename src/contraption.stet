@@ -25,6 +25,11 @@ pub type Contraption { pub readonly umbrellas: List<Umbrella> = [] }
     every j in 0..i { @umbrellas[i].path != @umbrellas[j].path }
   }
 
+  // A number means one umbrella, so a plan can't be taken for another's.
+  claim every i in 0..@umbrellas.size {
+    every j in 0..i { @umbrellas[i].number != @umbrellas[j].number }
+  }
+
   // No umbrella stays folded once it has enough water.
   claim every each in @umbrellas {
     each.is_open or each.water.left + each.water.right < each.model.drops_to_open
@@ -76,6 +81,14 @@ pub fn Contraption.plant(edit self) -> Bool {
   true
 }
 
+// A new joint is as strong as the ribs of the umbrella that holds it, whatever the new one's model.
+spec fn is_as_planned(added: Umbrella, parent: Umbrella, plan: Plan) -> Bool {
+  added.model == plan.model
+    and added.path == parent.path + [plan.side]
+    and added.strength == parent.model.rib_strength
+    and added.water.left + added.water.right == 0
+}
+
 // Fixes a folded umbrella to a rib tip, and returns its number.
 pub fn Contraption.add(edit self, plan: Plan, builder: Str) -> Int fails Refusal {
   // Everyone else's umbrellas stay as they were.
@@ -86,6 +99,13 @@ pub fn Contraption.add(edit self, plan: Plan, builder: Str) -> Int fails Refusal
       and added.number == result
       and added.builder == builder
       and not added.is_open
+  }
+
+  // It's the umbrella that was asked for, on the tip that was asked for.
+  claim if succeeds {
+    @umbrellas.last() is some(added) and any parent in old @umbrellas {
+      parent.number == plan.parent and is_as_planned(added, parent, plan)
+    }
   }
 
   if plan.model is :giant { fail Refusal.not_for_players }

@@ -24,6 +24,19 @@ test "an umbrella is fixed to a rib tip of an open one, and starts out folded" {
   expect contraption.grow(2, :left, :up, :small) fails :still_folded
 }
 
+test "a model has README's width and weight, and gives its strength to the joints at its tips" {
+  (model, width, weight, strength) =
+    each((Model.small, 7, 20, 200), (Model.medium, 11, 35, 300), (Model.large, 15, 50, 400))
+  var contraption = planted()
+  _ = contraption.grow(1, :left, :up, model)
+  canopy = contraption.umbrellas[1].canopy
+  expect canopy.tip(:right).x - canopy.tip(:left).x + 1 == width
+  expect contraption.load_on(1, 0).weight == weight
+
+  _ = contraption.grow(2, :left, :up, each(Model.small, Model.medium, Model.large))
+  expect contraption.umbrellas.map(each => each.strength) == [1100, 700, strength]
+}
+
 test "a plan is refused if its tip or its space isn't free" {
   var contraption = planted()
   expect contraption.grow(2, :left, :up, :small) fails :no_such_umbrella
