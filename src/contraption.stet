@@ -1,12 +1,27 @@
 // All the umbrellas, and how they hold one another up.
 import ./load { is_beyond, is_overloaded }
-import ./shape { Point, Wind }
+import ./shape { Canopy, Point, Wind, are_apart, fits_the_square }
 import ./umbrella { Plan, Umbrella }
 
 pub type Contraption { pub readonly umbrellas: List<Umbrella> = [] }
   // Nothing hangs in the air: each umbrella is on the mast, or on a rib tip of another.
   claim every child in @umbrellas {
     child.path.is_empty() or any parent in @umbrellas { holds(parent, child) }
+  }
+
+  // Each canopy is inside the picture, over people's heads and clear of all the others.
+  claim every each in @umbrellas { fits_the_square(each.canopy) }
+  claim every i in 0..@umbrellas.size {
+    every j in 0..i { are_apart(@umbrellas[i].canopy, @umbrellas[j].canopy) }
+  }
+
+  // Only the town's umbrella is on the mast, and it's open. The others are fixed up among the rims.
+  claim every each in @umbrellas {
+    if each.path.is_empty() {
+      each.is_open and each.builder is none
+    } else {
+      3 <= each.joint.y < 20 and each.builder is not none
+    }
   }
 
   // Only a snap brings an umbrella down.
@@ -85,8 +100,24 @@ pub fn Contraption.plant(edit self) -> Bool {
 spec fn is_as_planned(added: Umbrella, parent: Umbrella, plan: Plan) -> Bool {
   added.model == plan.model
     and added.path == parent.path + [plan.side]
+    and added.joint == parent.canopy.tip(plan.side)
+    and added.canopy == planned_canopy(parent, plan)
     and added.strength == parent.model.rib_strength
     and added.water.left + added.water.right == 0
+}
+
+spec fn planned_canopy(parent: Umbrella, plan: Plan) -> Canopy {
+  plan.pose.canopy(parent.canopy.tip(plan.side), plan.side, plan.model.radius)
+}
+
+spec fn can_hold(umbrellas: [Umbrella], parent: Umbrella, plan: Plan) -> Bool {
+  canopy = planned_canopy(parent, plan)
+  plan.model is not :giant
+    and parent.is_open
+    and fits_the_square(canopy)
+    and every each in umbrellas {
+      each.path != parent.path + [plan.side] and are_apart(each.canopy, canopy)
+    }
 }
 
 // Fixes a folded umbrella to a rib tip, and returns its number.
@@ -106,6 +137,11 @@ pub fn Contraption.add(edit self, plan: Plan, builder: Str) -> Int fails Refusal
     @umbrellas.last() is some(added) and any parent in old @umbrellas {
       parent.number == plan.parent and is_as_planned(added, parent, plan)
     }
+  }
+
+  // A plan is refused only if it has to be.
+  claim succeeds == any parent in old @umbrellas {
+    parent.number == plan.parent and can_hold(old @umbrellas, parent, plan)
   }
 
   if plan.model is :giant { fail Refusal.not_for_players }

@@ -74,3 +74,20 @@ pub fn Pose.canopy(self, tip: Point, side: Side, radius: Int) -> Canopy {
   hub = Point { x: tip.x + side.sign * reach, y: tip.y + rise }
   Canopy { hub, radius, tilt: if self is :up { none } else { side } }
 }
+
+// What follows is for claims, and is kept apart from the code, so that one slip can't change both.
+
+pub spec fn fits_the_square(canopy: Canopy) -> Bool {
+  canopy.radius > 0
+    and canopy.hub.x - canopy.radius >= 0
+    and canopy.hub.x + canopy.radius <= 78
+    and 3 <= canopy.hub.y <= 19
+}
+
+// Whether one is wholly above the other, or there's a free column between them.
+pub spec fn are_apart(a: Canopy, b: Canopy) -> Bool {
+  a.hub.y > b.hub.y + 1
+    or b.hub.y > a.hub.y + 1
+    or a.hub.x - a.radius > b.hub.x + b.radius + 1
+    or b.hub.x - b.radius > a.hub.x + a.radius + 1
+}
