@@ -1,7 +1,7 @@
 // All the umbrellas, and how they hold one another up.
 import ./load { is_beyond, is_overloaded }
 import ./shape { Canopy, Point, Wind, are_apart, fits_the_square }
-import ./umbrella { Plan, Umbrella }
+import ./umbrella { Plan, Umbrella, sheds_at }
 
 pub type Contraption { pub readonly umbrellas: List<Umbrella> = [] }
   // Nothing hangs in the air: each umbrella is on the mast, or on a rib tip of another.
@@ -189,6 +189,10 @@ pub fn Contraption.catch_drop(edit self, drop: Point) -> Landing {
 // Lets some of each canopy's water run off into the air.
 pub fn Contraption.drain(edit self, edit air: List<Point>) {
   claim water_on(@umbrellas) + air.size == water_on(old @umbrellas) + (old air).size
+  claim (old air).is_prefix_of(air)
+  claim every i in (old air).size..air.size {
+    any each in old @umbrellas { sheds_at(each, air[i]) }
+  }
 
   for edit each in @umbrellas { each.drain(edit air) }
 }

@@ -2,7 +2,7 @@
 import ./contraption { Contraption, Refusal, Snap, water_on }
 import ./load { is_overloaded }
 import ./shape { Point, Wind }
-import ./umbrella { Plan, Umbrella }
+import ./umbrella { Plan, Umbrella, held_water_at }
 
 // A wreck is cleared away this many ticks after it began to fall.
 const wreck_ticks = 24
@@ -20,6 +20,9 @@ pub type Square {
   // Every drop is on a canopy, in the air or on the ground.
   claim @fallen == water_on(@contraption.umbrellas) + @air.size + @on_ground
   claim @on_ground >= 0
+
+  // A drop that counts as in the air is really there, between the ground and the clouds.
+  claim every drop in @air { 0 <= drop.y <= 20 }
 
 pub fn new() -> Square {
   var contraption = Contraption.new()
@@ -69,6 +72,14 @@ pub fn Square.settle(edit self, wind: Wind) -> List<Snap> {
 
   claim @fallen == old @fallen and @on_ground == old @on_ground
 
+  // The rain stays where it is, and spilled water starts from where its umbrella held it.
+  claim (old @air).is_prefix_of(@air)
+  claim every i in (old @air).size..@air.size {
+    any snap in result {
+      any each in snap.fallen { held_water_at(each, @air[i]) }
+    }
+  }
+
   var snaps = List<Snap>()
   while @contraption.snap(wind) is some(snap) {
     spill(snap.fallen, edit @air)
@@ -84,7 +95,12 @@ pub fn Square.settle(edit self, wind: Wind) -> List<Snap> {
 }
 
 fn spill(fallen: [Umbrella], edit air: List<Point>) {
+  proved require every each in fallen { each.canopy.radius > 0 }
   claim air.size == (old air).size + water_on(fallen)
+  claim (old air).is_prefix_of(air)
+  claim every i in (old air).size..air.size {
+    any each in fallen { held_water_at(each, air[i]) }
+  }
 
   for each in fallen { each.spill(edit air) }
 }

@@ -47,6 +47,28 @@ test "no drop slips through a canopy in any wind" {
   }
 }
 
+test "a branch that falls spills its water along its rim, and a folded umbrella where it sat" {
+  var square = new()
+  _ = square.add(Plan { parent: 1, side: :left, pose: :up, model: :small }, "ann")
+  _ = square.rain(List.filled(8, 29), 0)
+  for _ in 0..60 { _ = square.rain([], 0) }
+
+  // Two drops reach the folded one, in row 12, just as a cloudburst reaches the dome in row 13.
+  _ = square.add(Plan { parent: 2, side: :left, pose: :up, model: :small }, "bo")
+  _ = square.rain([26, 26], 0)
+  _ = square.rain(List.filled(700, 30), 0)
+  for _ in 0..7 { _ = square.rain([], 0) }
+  expect square.air.is_empty()
+
+  expect square.settle(0) is [snap] and snap.fallen.map(each => each.number) == [2, 3]
+  expect square.air.size == 702 and square.air.count(drop => drop == Point { x: 26, y: 12 }) == 2
+  for x in 27..=33 {
+    expect square.air.count(drop => drop == Point { x, y: 12 }) == 100
+  }
+
+  expect square.wrecks.map(wreck => wreck.at) == [Point { x: 30, y: 12 }, Point { x: 27, y: 15 }]
+}
+
 test "when the mast snaps its water is spilled, and the town puts up a new umbrella" {
   var square = new()
   _ = square.rain(List.filled(2000, 39), 0)

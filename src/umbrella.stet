@@ -107,6 +107,8 @@ fn Umbrella.nearer_side(self, drop: Point) -> Side {
 // own.
 pub fn Umbrella.drain(edit self, edit air: List<Point>) {
   claim @drops() + air.size == (old self).drops() + (old air).size
+  claim (old air).is_prefix_of(air)
+  claim every i in (old air).size..air.size { sheds_at(old self, air[i]) }
 
   if not @is_open { return }
   @drain_side(:left, edit air)
@@ -121,10 +123,34 @@ fn Umbrella.drain_side(edit self, side: Side, edit air: List<Point>) {
 
 // Throws its water into the air, spread along where its rim was.
 pub fn Umbrella.spill(self, edit air: List<Point>) {
+  proved require @canopy.radius > 0
   claim air.size == (old air).size + @water.left + @water.right
+  claim (old air).is_prefix_of(air)
+  claim every i in (old air).size..air.size { held_water_at(self, air[i]) }
 
   if not @is_open { return air.grow_by(@drops(), @perch()) }
   edge = @canopy.tip(:left)
   span = 2 * @canopy.radius + 1
   air.append(List.filled_by(@drops(), drop => Point { x: edge.x + drop % span, y: edge.y }))
+}
+
+// What follows is for claims, and is kept apart from the code, so that one slip can't change both.
+
+// Whether a cell is on an open umbrella's rim, or is where a folded one sits.
+pub spec fn held_water_at(umbrella: Umbrella, cell: Point) -> Bool {
+  if not umbrella.is_open { return is_perch(umbrella, cell) }
+  hub = umbrella.canopy.hub
+  cell.y == hub.y and hub.x - umbrella.canopy.radius <= cell.x <= hub.x + umbrella.canopy.radius
+}
+
+spec fn is_perch(umbrella: Umbrella, cell: Point) -> Bool {
+  cell.y == umbrella.joint.y
+    and cell.x == umbrella.joint.x + if umbrella.path.last() == :left { -1 } else { 1 }
+}
+
+// Whether a cell is just past a rib tip of an open umbrella.
+pub spec fn sheds_at(umbrella: Umbrella, cell: Point) -> Bool {
+  hub = umbrella.canopy.hub
+  reach = umbrella.canopy.radius + 1
+  umbrella.is_open and cell.y == hub.y and (cell.x == hub.x - reach or cell.x == hub.x + reach)
 }
