@@ -1,7 +1,7 @@
 // All the umbrellas, and how they hold one another up.
 import ./load { is_beyond, is_overloaded }
 import ./shape { Canopy, Point, Wind, are_apart, fits_the_square }
-import ./umbrella { Plan, Umbrella, sheds_at }
+import ./umbrella { Plan, Umbrella, is_in_the_way, sheds_at }
 
 pub type Contraption { pub readonly umbrellas: List<Umbrella> = [] }
   // Nothing hangs in the air: each umbrella is on the mast, or on a rib tip of another.
@@ -34,6 +34,15 @@ pub type Contraption { pub readonly umbrellas: List<Umbrella> = [] }
 
   // An umbrella only opens once it has enough water.
   claim every method { opens_only_when_wet(old @umbrellas, @umbrellas) }
+
+  // Nothing folds up again, and a folded umbrella's water is just the drops that it has caught.
+  claim every method except [snap] {
+    every i, was in old @umbrellas { @umbrellas[i].is_open or not was.is_open }
+  }
+
+  claim every method except [snap, catch_drop] {
+    every i, was in old @umbrellas { was.is_open or @umbrellas[i].water == was.water }
+  }
 
   // A rib tip holds one umbrella, and so does the mast.
   claim every i in 0..@umbrellas.size {
@@ -178,6 +187,10 @@ pub type Landing = missed | held | opened(Umbrella)
 // Gives a drop to the umbrella that's in its cell, if there is one.
 pub fn Contraption.catch_drop(edit self, drop: Point) -> Landing {
   claim water_on(@umbrellas) == water_on(old @umbrellas) + if result is :missed { 0 } else { 1 }
+  claim (result is :missed) == every each in old @umbrellas { not is_in_the_way(each, drop) }
+
+  // No other umbrella gets any wetter, or opens.
+  claim every i, was in old @umbrellas { @umbrellas[i] == was or is_in_the_way(was, drop) }
 
   at = @umbrellas.find_where(each => each.catches(drop)) else return :missed
   edit catcher = @umbrellas[at]

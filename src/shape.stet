@@ -91,3 +91,9 @@ pub spec fn are_apart(a: Canopy, b: Canopy) -> Bool {
     or a.hub.x - a.radius > b.hub.x + b.radius + 1
     or b.hub.x - b.radius > a.hub.x + a.radius + 1
 }
+
+// Whether `to` is a row below `from`, and as far downwind as the rain slants in that row.
+pub spec fn falls_to(from: Point, to: Point, wind: Int) -> Bool {
+  is_blown = wind == 2 or wind == -2 or from.y % 2 != 0
+  to.y == from.y - 1 and to.x == from.x + if is_blown { max(-1, min(wind, 1)) } else { 0 }
+}

@@ -1,8 +1,8 @@
 // The contraption and the rain that falls around it. This module accounts for every drop.
 import ./contraption { Contraption, Refusal, Snap, water_on }
 import ./load { is_overloaded }
-import ./shape { Point, Wind }
-import ./umbrella { Plan, Umbrella, held_water_at }
+import ./shape { Point, Wind, falls_to }
+import ./umbrella { Plan, Umbrella, held_water_at, is_in_the_way, sheds_at }
 
 // A wreck is cleared away this many ticks after it began to fall.
 const wreck_ticks = 24
@@ -41,16 +41,46 @@ pub fn Square.rust(edit self) { @contraption.rust() }
 pub fn Square.rain(edit self, columns: [Int], wind: Wind) -> List<Umbrella> {
   claim @fallen == old @fallen + columns.size
 
+  // The ground gets the drops that were just above it, and no others.
+  claim @on_ground == old @on_ground + (old @air).count(drop => drop.y == 0)
+
+  // Each drop in the air has fallen a row with the wind, left a cloud or run off a canopy's edge.
+  claim every drop in @air {
+    has_come_by(drop, old @air, columns, old @contraption.umbrellas, wind)
+  }
+
+  // None has got into a canopy, or past one.
+  claim every drop in @air {
+    every each in old @contraption.umbrellas { not (each.is_open and is_in_the_way(each, drop)) }
+  }
+
   var moving = @air.map(drop => drop.blown(wind))
   moving.append(columns.map(x => Point { x, y: shape.height - 1 }))
   @fallen += columns.size
+  spec from_above = moving
+  prove moving.count(drop => drop.y < 0) == @air.count(drop => drop.y == 0)
   @contraption.drain(edit moving)
+  prove moving == from_above + moving[from_above.size..]
+  prove every drop in moving[from_above.size..] { drop.y >= 0 }
+  prove moving.count(drop => drop.y < 0) == @air.count(drop => drop.y == 0)
 
   var opened = List<Umbrella>()
   @air.clear()
   for at, drop in moving {
     invariant @fallen
       == water_on(@contraption.umbrellas) + @air.size + @on_ground + moving.size - at
+    invariant @on_ground == old @on_ground + moving[..at].count(each => each.y < 0)
+    invariant @contraption.umbrellas.size == (old @contraption.umbrellas).size
+    invariant every i, was in old @contraption.umbrellas {
+      now = @contraption.umbrellas[i]
+      now.canopy == was.canopy and (now.is_open or not was.is_open)
+    }
+
+    invariant every passed in @air {
+      every each in old @contraption.umbrellas {
+        not (each.is_open and is_in_the_way(each, passed))
+      }
+    }
 
     match @contraption.catch_drop(drop) {
       :missed if drop.y < 0 => @on_ground += 1
@@ -61,6 +91,18 @@ pub fn Square.rain(edit self, columns: [Int], wind: Wind) -> List<Umbrella> {
   }
 
   opened
+}
+
+pub spec fn has_come_by(
+  drop: Point,
+  air: [Point],
+  columns: [Int],
+  umbrellas: [Umbrella],
+  wind: Int,
+) -> Bool {
+  (any was in air { falls_to(was, drop, wind) })
+    or (drop.y == 20 and columns.has(drop.x))
+    or any each in umbrellas { sheds_at(each, drop) }
 }
 
 // Snaps joints until all that are left can bear their loads. There may be several, since a branch

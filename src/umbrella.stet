@@ -143,6 +143,14 @@ pub spec fn held_water_at(umbrella: Umbrella, cell: Point) -> Bool {
   cell.y == hub.y and hub.x - umbrella.canopy.radius <= cell.x <= hub.x + umbrella.canopy.radius
 }
 
+// Whether a cell is on an open umbrella's rim or dome, or is where a folded one sits.
+pub spec fn is_in_the_way(umbrella: Umbrella, cell: Point) -> Bool {
+  hub = umbrella.canopy.hub
+  radius = umbrella.canopy.radius
+  is_on_dome = cell.y == hub.y + 1 and hub.x - radius < cell.x < hub.x + radius
+  held_water_at(umbrella, cell) or (umbrella.is_open and is_on_dome)
+}
+
 spec fn is_perch(umbrella: Umbrella, cell: Point) -> Bool {
   cell.y == umbrella.joint.y
     and cell.x == umbrella.joint.x + if umbrella.path.last() == :left { -1 } else { 1 }
