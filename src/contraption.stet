@@ -1,5 +1,5 @@
 // All the umbrellas, and how they hold one another up.
-import ./load { is_beyond, is_overloaded }
+import ./load { is_beyond, is_overloaded, load_on }
 import ./shape { Canopy, Point, Wind, are_apart, fits_the_square }
 import ./umbrella { Plan, Umbrella, is_in_the_way, sheds_at }
 
@@ -228,12 +228,23 @@ pub data Snap {
   fallen: List<Umbrella>,  // that one, and all that it held up
 }
 
+// Whether the branch that fell was too much for its joint in this wind, by the load that's
+// reported.
+pub spec fn was_too_much(snap: Snap, wind: Int) -> Bool {
+  snap.fallen.has(snap.base)
+    and (every each in snap.fallen { is_beyond(each, snap.base) })
+    and snap.load == load_on(snap.fallen, snap.base, wind)
+    and snap.load > snap.base.strength
+}
+
 // Snaps one overloaded joint, if there is any.
 pub fn Contraption.snap(edit self, wind: Wind) -> Snap? {
   // A joint snaps only when its load exceeds its strength.
   claim if result is some(snap) {
     (old @umbrellas).has(snap.base) and is_overloaded(old @umbrellas, snap.base, wind)
   }
+
+  claim if result is some(snap) { was_too_much(snap, wind) }
 
   // Everything beyond it falls, and nothing else does.
   claim if result is some(snap) {
@@ -257,6 +268,7 @@ pub fn Contraption.snap(edit self, wind: Wind) -> Snap? {
   )
   total = load.on_joint(@umbrellas, base, wind).total()
   fallen = @umbrellas.filter(each => each.hangs_from(base))
+  proof load.branch_is_whole_load(@umbrellas, base, wind)
   @umbrellas.retain(each => not each.hangs_from(base))
   Snap { base, load: total, fallen }
 }

@@ -1,9 +1,10 @@
 // The whole game, as one value that moves on a tick at a time. The same seed and the same plans
 // give the same game.
 import random { Rng }
-import ./contraption { Refusal, Snap }
+import ./contraption { Refusal, Snap, was_too_much }
 import ./credits { Credits }
 import ./crowd { Crowd, Pedestrian }
+import ./load { is_beyond, is_overloaded }
 import ./square { Square }
 import ./umbrella { Plan, Umbrella }
 import ./weather { Weather }
@@ -41,6 +42,35 @@ pub fn Game.add(edit self, plan: Plan, builder: Str) -> Int fails Refusal {
 }
 
 pub fn Game.tick(edit self) -> List<Event> {
+  // The rain moves once, in the wind that players are shown.
+  claim Square.rain.calls.size == 1
+  claim any Square.rain(_, _, wind) returned _ { wind == @weather.wind }
+  claim @square.fallen == old @square.fallen + @weather.rainfall.drops_per_tick
+  claim @square.on_ground == old @square.on_ground + (old @square.air).count(drop => drop.y == 0)
+
+  // A joint snaps only if it's overloaded in that wind, and takes all that's beyond it.
+  claim every event in result {
+    if event is :snapped(snap) {
+      was_too_much(snap, @weather.wind)
+        and every each in @square.contraption.umbrellas { not is_beyond(each, snap.base) }
+    }
+  }
+
+  // No joint is left overloaded.
+  claim every each in @square.contraption.umbrellas {
+    not is_overloaded(@square.contraption.umbrellas, each, @weather.wind)
+  }
+
+  // Nothing else comes down, and a joint loses strength only to its share of rust.
+  claim every was in old @square.contraption.umbrellas {
+    (any now in @square.contraption.umbrellas { has_aged(was, now, @ticks) })
+      or any event in result {
+        event is :snapped(snap) and any now in snap.fallen { has_aged(was, now, @ticks) }
+      }
+  }
+
+  claim @ticks == old @ticks + 1
+
   @ticks += 1
   if @ticks % ticks_per_rust == 0 { @square.rust() }
 
@@ -49,13 +79,33 @@ pub fn Game.tick(edit self) -> List<Event> {
   if @square.tidy() { events.push(:replanted) }
 
   drops = @weather.new_drops(edit @rng)
-  for opened in @square.rain(drops, @weather.wind) { events.push(:opened(opened)) }
-  for snap in @square.settle(@weather.wind) { events.push(:snapped(snap)) }
+  events.append(@square.rain(drops, @weather.wind).map(opened => Event.opened(opened)))
+  prove every event in events { event is not :snapped(_) }
+  prove every i, was in old @square.contraption.umbrellas {
+    i < @square.contraption.umbrellas.size
+      and has_aged(was, @square.contraption.umbrellas[i], @ticks)
+  }
+
+  snaps = @square.settle(@weather.wind)
+  events.append(snaps.map(snap => Event.snapped(snap)))
+  prove every snap in snaps { events.has(:snapped(snap)) }
 
   for arrived in @crowd.walk(@square.air, @square.contraption.umbrellas, @weather.wind) {
+    invariant every snap in snaps { events.has(:snapped(snap)) }
+    invariant every event in events {
+      if event is :snapped(snap) { snaps.has(snap) }
+    }
+
     if @credits.award(arrived) { events.push(:kept_dry(arrived)) }
   }
 
   @crowd.start_errand(edit @rng)
   events
+}
+
+// Whether `now` is the umbrella that `was` has become in the tick with this number.
+spec fn has_aged(was: Umbrella, now: Umbrella, tick: Int) -> Bool {
+  rust = if tick % 10 == 0 and not was.path.is_empty() { 1 } else { 0 }
+  now.strength == was.strength - rust
+    and now == Umbrella { ..was, is_open: now.is_open, water: now.water, strength: now.strength }
 }

@@ -39,9 +39,19 @@ pub fn on_joint(umbrellas: [Umbrella], base: Umbrella, wind: Wind) -> Load {
 pub spec fn is_beyond(each: Umbrella, base: Umbrella) -> Bool { base.path.is_prefix_of(each.path) }
 
 pub spec fn is_overloaded(umbrellas: [Umbrella], base: Umbrella, wind: Int) -> Bool {
+  load_on(umbrellas, base, wind) > base.strength
+}
+
+pub spec fn load_on(umbrellas: [Umbrella], base: Umbrella, wind: Int) -> Int {
   weight = umbrellas.sum(each => weight_share(each, base))
   twist = umbrellas.sum(each => twist_share(each, base, wind))
-  weight + max(twist, -twist) / 4 > base.strength
+  weight + max(twist, -twist) / 4
+}
+
+// What isn't beyond a joint puts no load on it.
+pub proof fn branch_is_whole_load(umbrellas: [Umbrella], base: Umbrella, wind: Int) {
+  claim load_on(umbrellas.filter(each => is_beyond(each, base)), base, wind)
+    == load_on(umbrellas, base, wind)
 }
 
 spec fn weight_share(each: Umbrella, base: Umbrella) -> Int {

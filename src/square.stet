@@ -1,6 +1,6 @@
 // The contraption and the rain that falls around it. This module accounts for every drop.
-import ./contraption { Contraption, Refusal, Snap, water_on }
-import ./load { is_overloaded }
+import ./contraption { Contraption, Refusal, Snap, was_too_much, water_on }
+import ./load { is_beyond, is_overloaded }
 import ./shape { Point, Wind, falls_to }
 import ./umbrella { Plan, Umbrella, held_water_at, is_in_the_way, sheds_at }
 
@@ -110,6 +110,22 @@ pub spec fn has_come_by(
 pub fn Square.settle(edit self, wind: Wind) -> List<Snap> {
   claim every each in @contraption.umbrellas {
     not is_overloaded(@contraption.umbrellas, each, wind)
+  }
+
+  claim every snap in result { was_too_much(snap, wind) }
+
+  // Each umbrella either stands as it was, or fell with a joint that it was beyond.
+  claim every was in old @contraption.umbrellas {
+    @contraption.umbrellas.has(was) or any snap in result { snap.fallen.has(was) }
+  }
+
+  claim every each in @contraption.umbrellas {
+    (old @contraption.umbrellas).has(each)
+      and every snap in result { not is_beyond(each, snap.base) }
+  }
+
+  claim every snap in result {
+    every each in snap.fallen { (old @contraption.umbrellas).has(each) }
   }
 
   claim @fallen == old @fallen and @on_ground == old @on_ground
