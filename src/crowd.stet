@@ -1,6 +1,6 @@
 // The pedestrians, who each walk from one door to another nearby.
 import random { Rng }
-import ./shape { Point, Wind }
+import ./shape { Point, Wind, shades_head }
 import ./umbrella { Umbrella }
 
 pub const doors: [Int] = [3, 11, 19, 27, 35, 43, 51, 59, 67, 75]
@@ -32,6 +32,7 @@ pub fn Pedestrian.new(title: Str, door: Int, goal: Int) -> Pedestrian {
 // Takes one step, through the drops in `air`.
 pub fn Pedestrian.walk(edit self, air: [Point], umbrellas: [Umbrella], wind: Wind) {
   claim @is_wet == (old @is_wet or any drop in air { drop.x == @x and drop.y <= 1 })
+  claim has_stepped(old self, self, air, umbrellas, wind)
 
   @x += (@goal - @x).sign()
   if air.any(drop => drop.x == @x and drop.y <= head_row) { @is_wet = true }
@@ -50,6 +51,10 @@ pub fn Crowd.new() -> Crowd { Crowd {} }
 
 // Now and then, sends someone out to a door that's one or two away.
 pub fn Crowd.start_errand(edit self, edit rng: Rng) {
+  // Everyone sets out dry, and owing nobody.
+  claim (old @pedestrians).is_prefix_of(@pedestrians)
+  claim every i in (old @pedestrians).size..@pedestrians.size { is_setting_out(@pedestrians[i]) }
+
   if rng.below(ticks_between_errands) != 0 { return }
 
   distance = rng.between(1, 2)
@@ -65,8 +70,72 @@ pub fn Crowd.walk(edit self, air: [Point], umbrellas: [Umbrella], wind: Wind) ->
   claim every each in result { each.x == each.goal }
   claim every each in @pedestrians { each.x != each.goal }
 
+  // Those who are still out have each taken one step.
+  claim every now in @pedestrians {
+    any was in old @pedestrians { has_stepped(was, now, air, umbrellas, wind) }
+  }
+
+  claim every was in old @pedestrians {
+    next_column(was) == was.goal
+      or any now in @pedestrians { has_stepped(was, now, air, umbrellas, wind) }
+  }
+
+  claim every name: Text {
+    result.count(each => owes(each, name))
+      == (old @pedestrians).count(was => arrives_owing(was, name, air, umbrellas, wind))
+  }
+
   for edit each in @pedestrians { each.walk(air, umbrellas, wind) }
   arrived = @pedestrians.filter(each => each.x == each.goal)
   @pedestrians.retain(each => each.x != each.goal)
   arrived
+}
+
+// What follows is for claims, and is kept apart from the code, so that one slip can't change both.
+
+pub spec fn is_setting_out(each: Pedestrian) -> Bool { not each.is_wet and each.helpers.is_empty() }
+
+// Whether `now` is `was` after one step, with any wetting and any helpers that the step brought.
+pub spec fn has_stepped(
+  was: Pedestrian,
+  now: Pedestrian,
+  air: [Point],
+  umbrellas: [Umbrella],
+  wind: Int,
+) -> Bool {
+  now.goal == was.goal
+    and now.x == next_column(was)
+    and now.is_wet == (was.is_wet or is_rained_on(now.x, air))
+    and every name: Text {
+      now.helpers.has(name)
+        == (was.helpers.has(name) or is_sheltered_by(now.x, name, umbrellas, wind))
+    }
+}
+
+pub spec fn owes(each: Pedestrian, name: Str) -> Bool { not each.is_wet and each.helpers.has(name) }
+
+// Whether their next step takes them indoors dry, with this builder's help then or earlier.
+pub spec fn arrives_owing(
+  was: Pedestrian,
+  name: Str,
+  air: [Point],
+  umbrellas: [Umbrella],
+  wind: Int,
+) -> Bool {
+  next_column(was) == was.goal
+    and not was.is_wet
+    and not is_rained_on(was.goal, air)
+    and (was.helpers.has(name) or is_sheltered_by(was.goal, name, umbrellas, wind))
+}
+
+pub spec fn next_column(each: Pedestrian) -> Int { max(each.x - 1, min(each.goal, each.x + 1)) }
+
+spec fn is_rained_on(x: Int, air: [Point]) -> Bool {
+  any drop in air { drop.x == x and drop.y <= 1 }
+}
+
+spec fn is_sheltered_by(x: Int, name: Str, umbrellas: [Umbrella], wind: Int) -> Bool {
+  any each in umbrellas {
+    each.is_open and each.builder == name and shades_head(each.canopy, x, wind)
+  }
 }

@@ -3,7 +3,7 @@
 import random { Rng }
 import ./contraption { Refusal, Snap, was_too_much }
 import ./credits { Credits }
-import ./crowd { Crowd, Pedestrian }
+import ./crowd { Crowd, Pedestrian, arrives_owing, has_stepped, is_setting_out, next_column, owes }
 import ./load { is_beyond, is_overloaded }
 import ./square { Square }
 import ./umbrella { Plan, Umbrella }
@@ -19,6 +19,11 @@ pub type Game {
   pub readonly ticks: Int = 0,
   rng: Rng,
 }
+  // Only a tick changes anyone's credits, and it never takes one away.
+  claim every method except [tick] { identical(@credits, old @credits) }
+  claim every method {
+    every name: Text { @credits.of(name) >= (old @credits).of(name) }
+  }
 
 pub type Event =
   | weather_changed(Weather)
@@ -71,6 +76,28 @@ pub fn Game.tick(edit self) -> List<Event> {
 
   claim @ticks == old @ticks + 1
 
+  // A builder gets a credit for each pedestrian who goes indoors dry with their help, and no more.
+  claim every name: Text {
+    @credits.of(name)
+      == (old @credits).of(name) + (old @crowd.pedestrians).count(
+        was => arrives_owing(was, name, @square.air, @square.contraption.umbrellas, @weather.wind)
+      )
+  }
+
+  // Nobody is missed: each pedestrian walks on until they reach their door.
+  claim every was in old @crowd.pedestrians {
+    next_column(was) == was.goal or any now in @crowd.pedestrians {
+      has_stepped(was, now, @square.air, @square.contraption.umbrellas, @weather.wind)
+    }
+  }
+
+  // Who is wet, and who has helped them, comes from the square as players see it after the tick.
+  claim every now in @crowd.pedestrians {
+    is_setting_out(now) or any was in old @crowd.pedestrians {
+      has_stepped(was, now, @square.air, @square.contraption.umbrellas, @weather.wind)
+    }
+  }
+
   @ticks += 1
   if @ticks % ticks_per_rust == 0 { @square.rust() }
 
@@ -90,7 +117,12 @@ pub fn Game.tick(edit self) -> List<Event> {
   events.append(snaps.map(snap => Event.snapped(snap)))
   prove every snap in snaps { events.has(:snapped(snap)) }
 
-  for arrived in @crowd.walk(@square.air, @square.contraption.umbrellas, @weather.wind) {
+  arrivals = @crowd.walk(@square.air, @square.contraption.umbrellas, @weather.wind)
+  for at, arrived in arrivals {
+    invariant every name: Text {
+      @credits.of(name) == (old @credits).of(name) + arrivals[..at].count(each => owes(each, name))
+    }
+
     invariant every snap in snaps { events.has(:snapped(snap)) }
     invariant every event in events {
       if event is :snapped(snap) { snaps.has(snap) }

@@ -46,8 +46,17 @@ pub fn Canopy.covers(self, point: Point) -> Bool {
 
 // Whether it's in the way of the rain that's heading for `point`.
 pub fn Canopy.shelters(self, point: Point, wind: Wind) -> Bool {
+  claim if point.y == 1 { result == shades_head(self, point.x, wind) }
+
   var shadow = @hub
-  while shadow.y > point.y { shadow = shadow.blown(wind) }
+  while shadow.y > point.y {
+    invariant if point.y == 1 and @hub.y > 1 {
+      shadow.y >= 1 and shadow.x + slant(shadow.y, wind) == @hub.x + slant(@hub.y, wind)
+    }
+
+    shadow = shadow.blown(wind)
+  }
+
   point.y < @hub.y and (point.x - shadow.x).abs() <= @radius
 }
 
@@ -96,4 +105,21 @@ pub spec fn are_apart(a: Canopy, b: Canopy) -> Bool {
 pub spec fn falls_to(from: Point, to: Point, wind: Int) -> Bool {
   is_blown = wind == 2 or wind == -2 or from.y % 2 != 0
   to.y == from.y - 1 and to.x == from.x + if is_blown { max(-1, min(wind, 1)) } else { 0 }
+}
+
+// Whether the rain that's heading for someone's head, in column `x`, has to cross the canopy's rim.
+pub spec fn shades_head(canopy: Canopy, x: Int, wind: Int) -> Bool {
+  middle = canopy.hub.x + slant(canopy.hub.y, wind)
+  canopy.hub.y > 1 and middle - canopy.radius <= x <= middle + canopy.radius
+}
+
+// How far to the right a drop is blown on its way from a row down to people's heads.
+spec fn slant(row: Int, wind: Int) -> Int {
+  match wind {
+    -2 => 1 - row
+    -1 => -((row - 1) / 2)
+    1 => (row - 1) / 2
+    2 => row - 1
+    else => 0
+  }
 }

@@ -24,6 +24,11 @@ pub type State {
   pub readonly news: News = News(),
   players: Table<Text, Bool> = Table(),
 }
+  // Coming, going and building leave everyone's credits alone, and a tick takes none away.
+  claim every method except [tick] { identical(@game.credits, old @game.credits) }
+  claim every method {
+    every name: Text { @game.credits.of(name) >= (old @game.credits).of(name) }
+  }
 
 fn State.visit_tables(edit self, edit visitor: Visitor) {
   @news.visit_tables(edit visitor)
