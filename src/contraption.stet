@@ -9,6 +9,11 @@ pub type Contraption { pub readonly umbrellas: List<Umbrella> = [] }
     child.path.is_empty() or any parent in @umbrellas { holds(parent, child) }
   }
 
+  // An umbrella comes after all those that carry it.
+  claim every i in 0..@umbrellas.size {
+    every j in 0..i { not is_beyond(@umbrellas[j], @umbrellas[i]) }
+  }
+
   // Each canopy is inside the picture, over people's heads and clear of all the others.
   claim every each in @umbrellas { fits_the_square(each.canopy) }
   claim every i in 0..@umbrellas.size {
@@ -169,8 +174,28 @@ pub fn Contraption.add(edit self, plan: Plan, builder: Str) -> Int fails Refusal
     fail Refusal.would_hit(neighbor.number)
   }
 
+  prove every each in @umbrellas { not is_beyond(each, child) } by {
+    free_tip_carries_nothing(@umbrellas, child, each)
+  }
+
   @umbrellas.push(child)
   number
+}
+
+// Anything beyond a tip would be held by a chain of umbrellas, and one of those would be on the
+// tip.
+proof fn free_tip_carries_nothing(umbrellas: [Umbrella], newcomer: Umbrella, outer: Umbrella) {
+  require every child in umbrellas {
+    child.path.is_empty() or any parent in umbrellas { holds(parent, child) }
+  }
+
+  require umbrellas.has(outer), every each in umbrellas { each.path != newcomer.path }
+  claim not is_beyond(outer, newcomer)
+  decreases outer.path.size
+
+  if umbrellas.first_where(each => holds(each, outer)) is some(parent) {
+    free_tip_carries_nothing(umbrellas, newcomer, parent)
+  }
 }
 
 // Numbers are used again, so that they stay short enough to fit on a canopy.
@@ -245,6 +270,13 @@ pub fn Contraption.snap(edit self, wind: Wind) -> Snap? {
   }
 
   claim if result is some(snap) { was_too_much(snap, wind) }
+
+  // An outer joint goes before those that carry it.
+  claim if result is some(snap) {
+    every each in snap.fallen {
+      each == snap.base or not is_overloaded(old @umbrellas, each, wind)
+    }
+  }
 
   // Everything beyond it falls, and nothing else does.
   claim if result is some(snap) {

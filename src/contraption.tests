@@ -127,3 +127,17 @@ test "a lopsided branch falls whole, and its tip and its numbers are free again"
   expect contraption.numbers() == [1, 2, 6]
   expect contraption.grow(1, :right, :up, :small) == 3
 }
+
+test "of two overloaded joints the outer one snaps, which can save the inner one" {
+  var contraption = planted()
+  _ = contraption.grow(1, :left, :up, :small)
+  _ = contraption.grow(2, :left, :up, :small)
+  contraption.umbrellas[2].water.left = 700
+  expect contraption.umbrellas.all(
+    each => load.on_joint(contraption.umbrellas, each, 0).total() > each.strength
+  )
+
+  expect contraption.snap(0) is some(snap) and snap.base.number == 3
+  expect contraption.snap(0) is none
+  expect contraption.numbers() == [1, 2]
+}
