@@ -1,18 +1,4 @@
-import ./shape { Pose, Side }
-import ./umbrella { Model }
-
-// Tries a plan that's chosen at random, as a careless builder would.
-fn Game.add_anything(edit self, edit rng: Rng, builder: Str) {
-  parent = rng.choice(@square.contraption.umbrellas) else return
-  plan = Plan {
-    parent: parent.number,
-    side: Side.all[rng.below(2)],
-    pose: Pose.all[rng.below(3)],
-    model: Model.all[rng.below(3)],
-  }
-
-  _ = @add(plan, builder) catch _ { return }
-}
+import ./helpers { add_anything }
 
 test "no weather brings down the town's umbrella by itself" {
   var game = new(each(1, 2))
@@ -24,7 +10,7 @@ test "no weather brings down the town's umbrella by itself" {
 test "through a long game, the counts add up and umbrellas keep opening and falling" {
   var game = new(each(1, 2, 3)), rng = random.new(7), fallen = 0, openings = 0, snaps = 0
   for _ in 0..4000 {
-    game.add_anything(edit rng, "ann")
+    add_anything(edit game, edit rng, "ann")
     before = game.square.contraption.umbrellas.size
     var change = 0
     for event in game.tick() {
@@ -52,7 +38,7 @@ test "through a long game, the counts add up and umbrellas keep opening and fall
 test "a builder's credits are the pedestrians who arrived dry with their help" {
   var game = new(1), rng = random.new(7), expected = Map<Text, Int>()
   for _ in 0..4000 {
-    game.add_anything(edit rng, ["ann", "bo"][rng.below(2)])
+    add_anything(edit game, edit rng, ["ann", "bo"][rng.below(2)])
     walking = game.crowd.pedestrians
     _ = game.tick()
 

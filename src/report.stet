@@ -1,15 +1,23 @@
 // What the server says about the game.
-import ./contraption { Refusal, Snap }
+import ./contraption { Refusal, Snap, water_on }
 import ./credits { Credits }
 import ./draw
 import ./game { Event, Game }
-import ./load
+import ./load { load_on }
 import ./news { Notice }
 import ./umbrella { Plan, Umbrella }
 
 const leaders_shown = 10
 
 pub fn look(game: Game) -> Text {
+  // The last line has the true counts, each under its own name.
+  claim result.ends_with(
+    "\n{game.square.fallen} drops"
+      + " = {water_on(game.square.contraption.umbrellas)} on canopies"
+      + " + {game.square.air.size} in the air"
+      + " + {game.square.on_ground} on the ground\n"
+  )
+
   picture = draw.picture(game.square, game.crowd.pedestrians, game.weather.wind)
   census = game.square.census()
   """
@@ -67,15 +75,25 @@ pub fn joints(game: Game) -> Text {
 
   var text = ""
   for each in umbrellas.sorted_by(each => each.path.map(side => Int(side))) {
-    carried = load.on_joint(umbrellas, each, game.weather.wind)
+    (burden, lean) = describe_load(game, each)
     place = each.path.last()?.name else "mast"
     text.add("{"{" ".repeat(each.path.size)}{each.number} {place}".pad_end(15)} ")
     text.add("{(each.builder else "the town").pad_end(16)} ")
-    text.add("{"load {carried.total()}/{each.strength}".pad_end(14)} ")
-    text.add("{describe_twist(carried.twist).pad_end(11)} {describe_water(each)}\n")
+    text.add("{burden.pad_end(14)} ")
+    text.add("{lean.pad_end(11)} {describe_water(each)}\n")
   }
 
   text
+}
+
+// Returns the words for a joint's load and strength, and for which way it leans.
+fn describe_load(game: Game, base: Umbrella) -> (Text, Text) {
+  // It's the load that would snap the joint, in the wind that's blowing now.
+  claim result.0
+    == "load {load_on(game.square.contraption.umbrellas, base, game.weather.wind)}/{base.strength}"
+
+  carried = load.on_joint(game.square.contraption.umbrellas, base, game.weather.wind)
+  ("load {carried.total()}/{base.strength}", describe_twist(carried.twist))
 }
 
 fn describe_twist(twist: Int) -> Str {

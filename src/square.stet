@@ -179,6 +179,8 @@ pub data Census { fallen: Int, on_canopies: Int, in_air: Int, on_ground: Int }
 
 pub fn Square.census(self) -> Census {
   claim result.fallen == @fallen
+  claim result.on_canopies == water_on(@contraption.umbrellas)
+  claim result.in_air == @air.size and result.on_ground == @on_ground
   claim result.fallen == result.on_canopies + result.in_air + result.on_ground
 
   Census {

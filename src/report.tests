@@ -1,0 +1,80 @@
+import random
+import ./helpers { add_anything, game_in }
+import ./shape { Wind }
+
+test "look names the wind, and puts each count under its own name" {
+  (wind, words) = each(
+    (-2, "a gale blowing left"),
+    (-1, "a breeze blowing left"),
+    (0, "no wind"),
+    (1, "a breeze blowing right"),
+    (2, "a gale blowing right"),
+  )
+  game = game_in(wind)
+  held = game.square.contraption.umbrellas[0].drops()
+  flying = game.square.air.size
+  landed = game.square.fallen - held - flying
+  expect Set.of([held, flying, landed]).size == 3
+  expect look(game).ends_with("""
+    It's a {game.weather.rainfall.name} with {words}.
+    {game.square.fallen} drops = {held} on canopies + {flying} in the air + {landed} on the ground
+
+    """)
+}
+
+test "the wind adds to the load that joints shows, and leans it" {
+  // The town's umbrella weighs 100, and each step of the wind twists its mast by 9 times 9.
+  (wind, push, lean) = each(
+    (-2, 40, "leans left "),
+    (-1, 20, "leans left "),
+    (0, 0, "balanced   "),
+    (1, 20, "leans right"),
+    (2, 40, "leans right"),
+  )
+  game = game_in(wind)
+  held = game.square.contraption.umbrellas[0].drops()
+  expect joints(game)
+    == "1 mast          the town         load {100 + held + push}/1100  {lean} {held} drops\n"
+}
+
+test "through a long game, joints shows every joint's load, under the umbrella that holds it" {
+  var game = game.new(1), rng = random.new(7), winds = Set<Wind>(), was_bare = false
+  for _ in 0..3000 {
+    add_anything(edit game, edit rng, ["ann", "bo"][rng.below(2)])
+    _ = game.tick()
+    if game.square.contraption.umbrellas.is_empty() {
+      expect joints(game) == "The mast is bare.\n"
+      was_bare = true
+    } else if game.ticks % 10 == 0 {
+      check_joints(game)
+      winds.add(game.weather.wind)
+    }
+  }
+
+  expect was_bare and winds.size == 5
+}
+
+fn check_joints(game: Game) {
+  umbrellas = game.square.contraption.umbrellas
+  var unlisted = copy umbrellas, holders = List<Umbrella>()
+  for line in joints(game).lines() {
+    number = line.words().first()?.to_int()
+    listed =
+      unlisted.remove(unlisted.find_where(each => each.number == number) else panic("{line}"))
+    total = load.on_joint(umbrellas, listed, game.weather.wind).total()
+    expect line.contains(" load {total}/{listed.strength} ")
+    expect line.contains(" {listed.builder else "the town"} ")
+    expect line.contains(" {listed.drops()}{if listed.is_open { " drop" } else { "/" }}")
+
+    depth = line.size - line.trim_start().size
+    holders.truncate(depth)
+    expect depth == listed.path.size and holders.size == depth
+    if holders.last() is some(holder) {
+      expect listed.hangs_from(holder) and line.words().get(1) == listed.path[depth - 1].name
+    }
+
+    holders.push(listed)
+  }
+
+  expect unlisted.is_empty()
+}
