@@ -22,6 +22,16 @@ test "look names the wind, and puts each count under its own name" {
     """)
 }
 
+test "look draws the rain in the wind that it names, and everyone who is out" {
+  (wind, mark) = each((-2, ","), (-1, ","), (0, "'"), (1, "`"), (2, "`"))
+  var game = game_in(wind)
+  while game.crowd.pedestrians.is_empty() { _ = game.tick() }
+
+  rows = look(game).lines().map(line => copy line)[..21].join("\n")
+  expect [",", "'", "`"].filter(each => rows.contains(each)) == [mark]
+  for each in game.crowd.pedestrians { expect rows.lines()[20][each.x] is 'A' | 'I' }
+}
+
 test "the wind adds to the load that joints shows, and leans it" {
   // The town's umbrella weighs 100, and each step of the wind twists its mast by 9 times 9.
   (wind, push, lean) = each(
