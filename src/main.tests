@@ -50,6 +50,68 @@ test "a typo is forgiven, but a bad name or an endless line ends the connection"
   })
 }
 
+test "a line may have 256 bytes and a name 16, and no more" with scenarios {
+  with_server(() => {
+    name = "a".repeat(16)
+    join(name)
+    ending = each("\n", "\r\n")
+    expect send(name, "who".pad_end(256) + ending) == "In the square: {name}.\n"
+
+    refused = write_bytes(name, "who".pad_end(257) + ending, 1s)
+    expect refused.bytes() == "That line is too long.\n" and refused.is_closed()
+  })
+}
+
+// Reads all that's waiting on a connection, and returns whether the server has closed it.
+fn is_closed(connection: Str) -> Bool { write_bytes(connection, "", 1s).is_closed() }
+
+test "a minute's silence in place of a name ends the connection" with scenarios {
+  with_server(() => {
+    _ = send("stranger", each("", "an"))
+    wait(57s)
+    expect not is_closed("stranger")
+    wait(4s)
+    expect is_closed("stranger")
+  })
+}
+
+test "a minute's silence in the middle of a line ends the connection, and frees the name"
+    with scenarios {
+  with_server(() => {
+    join("ann")
+    _ = send("ann", each("who\n", "watch\n"))
+    _ = send("ann", "add 1 left")
+    for _ in 0..5 {
+      wait(10s)
+      expect not is_closed("ann")  // This listens for up to a second more.
+    }
+
+    wait(10s)
+    expect is_closed("ann")
+    expect send("other", "ann\n").contains("Welcome, ann.")
+    expect send("other", "joints\n").lines().size == 1
+  })
+}
+
+test "a player may only listen, for as long as they like" with scenarios {
+  with_server(() => {
+    join("ann")
+    wait(15m)
+    expect receive("ann").starts_with("* Now it's ")
+    expect send("ann", "who\n").ends_with("In the square: ann.\n")
+  })
+}
+
+test "help names every command" with scenarios {
+  with_server(() => {
+    join("ann")
+    help = send("ann", "help\n")
+    for word in ["look", "watch", "add", "joints", "scores", "who", "help", "quit"] {
+      expect help.lines().any(line => line.starts_with("{word} "))
+    }
+  })
+}
+
 // Returns the counts under a picture: the drops that have fallen, and then where they are.
 fn counts(picture: Str) -> List<Int> {
   line = picture.lines().first_where(line => line.contains(" drops = ")) else panic("no counts")
