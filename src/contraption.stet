@@ -201,6 +201,9 @@ proof fn free_tip_carries_nothing(umbrellas: [Umbrella], newcomer: Umbrella, out
 // Numbers are used again, so that they stay short enough to fit on a canopy.
 fn Contraption.unused_number(self) -> Int {
   claim every each in @umbrellas { each.number != result }
+  claim result >= 1 and every lower in 1..result {
+    any each in @umbrellas { each.number == lower }
+  }
 
   var number = 1
   while @umbrellas.any(each => each.number == number) { number += 1 }

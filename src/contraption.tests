@@ -78,6 +78,25 @@ test "a level canopy sheds to the nearer edge, and a tilted one sheds outward" {
   expect air == [Point { x: 29, y: 9 }, Point { x: 49, y: 9 }, Point { x: 57, y: 6 }]
 }
 
+test "drops on a crown, or on a folded umbrella, are shared between a level canopy's halves" {
+  var contraption = planted()
+  _ = contraption.add(Plan { parent: 1, side: :left, pose: :up, model: :small }, "ann")
+  for _ in 0..7 {
+    _ = contraption.catch_drop(Point { x: 39, y: 10 })
+    _ = contraption.catch_drop(Point { x: 29, y: 9 })
+  }
+
+  expect contraption.umbrellas.all(each => each.water == umbrella.Water { left: 4, right: 3 })
+}
+
+test "a refusal names the umbrella that's in the way" {
+  var contraption = planted()
+  _ = contraption.grow(1, :left, :up, :large)
+  _ = contraption.grow(1, :right, :up, :large)
+  _ = contraption.grow(2, :right, :up, :small)
+  expect contraption.grow(3, :left, :up, :small) fails :would_hit(4)
+}
+
 fn Contraption.numbers(self) -> List<Int> { @umbrellas.map(each => each.number) }
 
 fn Contraption.load_on(self, at: Int, wind: Wind) -> load.Load {

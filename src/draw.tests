@@ -26,6 +26,15 @@ test "a picture shows stems, canopies, tips and folded umbrellas" {
     ].join("\n")
 }
 
+test "a folded umbrella is one mark beside its tip, and changes nothing else in the picture" {
+  var square = square.new()
+  before = picture(square, [], 0)
+  expect not before.contains("+")
+
+  _ = square.add(Plan { parent: 1, side: :left, pose: :out, model: :large }, "ann")
+  expect picture(square, [], 0) == before.replace(" o^", "!+^")
+}
+
 test "a picture shows who is dry and who is wet" {
   var wet = Pedestrian("a poet", 3, 11)
   wet.walk([Point { x: 4, y: 1 }], [], 0)

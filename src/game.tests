@@ -1,4 +1,5 @@
 import ./helpers { add_anything }
+import ./load
 
 test "no weather brings down the town's umbrella by itself" {
   var game = new(each(1, 2))
@@ -33,6 +34,29 @@ test "through a long game, the counts add up and umbrellas keep opening and fall
   }
 
   expect openings > 20 and snaps > 3
+}
+
+test "in every wind, a tick blows the rain and strains the joints by the wind that's shown" {
+  var game = new(1), rng = random.new(7), snapped_in = Set<Int>()
+  for _ in 0..8000 {
+    add_anything(edit game, edit rng, "ann")
+
+    // No umbrella can catch these, which have just left the clouds outside the picture.
+    highest = game.square.air.filter(drop => drop.y == 20 and not (-2 <= drop.x <= 80))
+    events = game.tick()
+    wind = game.weather.wind
+    expect highest.all(drop => game.square.air.has(drop.blown(wind)))
+
+    standing = game.square.contraption.umbrellas
+    expect standing.all(each => load.on_joint(standing, each, wind).total() <= each.strength)
+    for event in events {
+      :snapped(snap) = event else continue
+      expect snap.load == load.on_joint(snap.fallen, snap.base, wind).total()
+      snapped_in.add(wind)
+    }
+  }
+
+  expect snapped_in.size == 5
 }
 
 test "a builder's credits are the pedestrians who arrived dry with their help" {

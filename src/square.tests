@@ -67,6 +67,7 @@ test "a branch that falls spills its water along its rim, and a folded umbrella 
   }
 
   expect square.wrecks.map(wreck => wreck.at) == [Point { x: 30, y: 12 }, Point { x: 27, y: 15 }]
+  expect square.wrecks.all(wreck => wreck.radius == 3)
 }
 
 test "when the mast snaps its water is spilled, and the town puts up a new umbrella" {
@@ -81,7 +82,7 @@ test "when the mast snaps its water is spilled, and the town puts up a new umbre
   expect square.contraption.umbrellas.is_empty()
   expect square.census() == Census { fallen: 2000, on_canopies: 0, in_air: 2000, on_ground: 0 }
 
-  for _ in 1..wreck_ticks { expect not square.tidy() }
+  for _ in 1..24 { expect not square.tidy() }
   expect square.wrecks.map(wreck => wreck.at) == [Point { x: 39, y: 0 }]
   expect square.tidy()
   expect square.contraption.umbrellas.size == 1 and square.wrecks.is_empty()

@@ -79,3 +79,13 @@ test "the weather changes a step at a time, and goes through every kind" {
 
   expect seen.size == 15
 }
+
+test "heavier rain has more drops, and they reach both ends of the pavement in any wind" {
+  var rng = random.new(1), columns = Set<Int>()
+  counts = Rainfall.all.map(rainfall => Weather { rainfall }.new_drops(edit rng).size)
+  expect 0 < counts[0] < counts[1] < counts[2]
+
+  // A gale blows a drop 20 columns on its way down.
+  for _ in 0..200 { columns.extend(Weather {}.new_drops(edit rng)) }
+  for x in -20..shape.width + 20 { expect columns.has(x) }
+}
