@@ -191,6 +191,16 @@ test "players hear what the others do" with scenarios {
   })
 }
 
+test "a newcomer is shown the square, and none of the old news" with scenarios {
+  with_server(() => {
+    join("ann")
+    _ = send("ann", "add 1 right\n")
+    greeting = send("bo", "bo\n")
+    expect greeting.contains("+!") and greeting.count(" drops = ") == 1
+    expect greeting.ends_with("Welcome, bo. Type help, or try: add 1 left down large\n")
+  })
+}
+
 // Has Ann add an umbrella, and returns what she hears while the rain opens it.
 fn build(plan: Str) -> Text {
   expect send("ann", "add {plan}\n").contains("is yours.")
@@ -256,6 +266,32 @@ test "watch sends a picture every second, until the next line" with scenarios {
     expect send("ann", "who\n") == "In the square: ann.\n"
     wait(10s)
     expect receive("ann") == ""
+  })
+}
+
+test "a watcher hears each piece of news once" with scenarios {
+  with_server(() => {
+    join("ann")
+    _ = send("ann", "watch\n")
+
+    // These come half a second apart, so some go out with a picture and some without.
+    for name in ["bo", "cy", "di", "ed"] {
+      join(name)
+      wait(400ms)
+    }
+
+    wait(3s)
+    expect receive("ann").lines().filter(line => line.starts_with("* ")).join(" ")
+      == "* bo drops in. * cy drops in. * di drops in. * ed drops in."
+  })
+}
+
+test "--tick sets the pace of the game" with scenarios {
+  scenarios.run(main, settings: ["--listen", "127.0.0.1:8090", "--tick", "100ms"], () => {
+    join("ann")
+    before = counts(send("ann", "look\n"))[0]
+    wait(1900ms)  // The reply took the other 100 ms.
+    expect counts(send("ann", "look\n"))[0] == before + 20 * 18
   })
 }
 

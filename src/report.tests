@@ -1,6 +1,8 @@
 import random
+import ./crowd
 import ./helpers { add_anything, game_in }
 import ./shape { Wind }
+import ./weather
 
 test "look names the wind, and puts each count under its own name" {
   (wind, words) = each(
@@ -87,4 +89,30 @@ fn check_joints(game: Game) {
   }
 
   expect unlisted.is_empty()
+}
+
+test "scores lists the ten best, and the reader's own credits even if they're not among them" {
+  var credits = Credits()
+  for last in 1..=12 {
+    var pedestrian = crowd.Pedestrian("a poet", 35, 36)
+    canopies = List.filled_by(last, at => Umbrella { ..umbrella.on_the_mast(), builder: "b{at}" })
+    pedestrian.walk([], canopies, 0)
+    expect credits.award(pedestrian)
+  }
+
+  leaders = List.filled_by(10, at => "{"{12 - at}".pad_start(6)} b{at}\n").join("")
+  expect scores(credits, "b11") == "{leaders}You have kept 1 pedestrian dry.\n"
+}
+
+test "news and refusals name what they're about" {
+  base = Umbrella { ..umbrella.on_the_mast(), number: 4, builder: "bo", strength: 200 }
+  expect notice(:snapped(Snap { base, load: 201, fallen: [base] })).text
+    == "Crack! Umbrella 4 (bo's) snaps off, at load 201/200."
+  expect notice(:weather_changed(weather.Weather())).text == "Now it's a shower with no wind."
+  expect notice(:kept_dry(crowd.Pedestrian("a poet", 3, 11))).text == "You kept a poet dry. +1"
+
+  plan = Plan { parent: 2, side: :left, pose: :up, model: :small }
+  expect refusal(:would_hit(5), plan) == "It would open into umbrella 5.\n"
+  expect refusal(:tip_taken(5), plan) == "That rib tip already holds umbrella 5.\n"
+  expect refusal(:no_room, plan) == "It would open outside the square, or too low to walk under.\n"
 }
