@@ -30,6 +30,11 @@ pub type State {
     every name: Text { @game.credits.of(name) >= (old @game.credits).of(name) }
   }
 
+  // Nothing that a player does moves, changes or replaces an umbrella that's already up.
+  claim every method except [tick] {
+    (old @game.square.contraption.umbrellas).is_prefix_of(@game.square.contraption.umbrellas)
+  }
+
 fn State.visit_tables(edit self, edit visitor: Visitor) {
   @news.visit_tables(edit visitor)
   @players.visit(edit visitor)
