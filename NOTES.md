@@ -39,4 +39,5 @@ The spec is a short brief, so these were decided here. The owner may want anothe
   a name ends the connection, and so does a minute's silence there or in the middle of a line, or a
   line of more than 256 bytes.
 - Once 10,000 names have credits, only those names are let in.
-- News begins with `* `. A player who falls 1,000 notices behind is told that they missed some.
+- News begins with `* `. A player who falls more than 1,000 notices behind is told that they missed
+  some.

@@ -49,7 +49,7 @@ pub fn Square.rain(edit self, columns: [Int], wind: Wind) -> List<Umbrella> {
     has_come_by(drop, old @air, columns, old @contraption.umbrellas, wind)
   }
 
-  // None has got into a canopy, or past one.
+  // None is left inside a canopy that was open.
   claim every drop in @air {
     every each in old @contraption.umbrellas { not (each.is_open and is_in_the_way(each, drop)) }
   }
