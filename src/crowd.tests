@@ -1,4 +1,5 @@
 import ./shape { Canopy }
+import ./square
 
 // An open umbrella whose rim is in row 9, and reaches 3 columns each way from `x`.
 fn overhead(x: Int, builder: Str) -> Umbrella {
@@ -21,6 +22,20 @@ fn errand(air: [Point], umbrellas: [Umbrella], wind: Wind) -> Pedestrian {
 test "one drop on the head or the feet makes a pedestrian wet" {
   expect errand([Point { x: each(12, 19), y: each(0, 1) }], [], 0).is_wet
   expect not errand([Point { x: 15, y: 2 }, Point { x: 20, y: 1 }], [], 0).is_wet
+}
+
+test "a drop that's blown into someone's face makes them wet" {
+  (wind, cloud, door, goal) =
+    each((-2, 31, 11, 19), (-1, 21, 11, 19), (1, 9, 19, 11), (2, -1, 19, 11))
+  var square = square.new(), baker = Pedestrian("the baker", door, goal)
+  _ = square.rain([cloud], wind)
+  while square.air[0].y > 1 { _ = square.rain([], wind) }
+  expect square.air == [Point { x: door + (goal - door).sign(), y: 1 }]
+
+  // The baker steps into the drop's column as the drop is blown into the baker's.
+  _ = square.rain([], wind)
+  baker.walk(square.air, [], wind)
+  expect baker.is_wet
 }
 
 test "the helpers are the builders of the open canopies on the way" {
