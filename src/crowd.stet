@@ -1,6 +1,6 @@
 // The pedestrians, who each walk from one door to another nearby.
 import random { Rng }
-import ./shape { Point, Wind, shades_head }
+import ./shape { Point, Wind, falls_to, shades_head }
 import ./umbrella { Umbrella }
 
 pub const doors: [Int] = [3, 11, 19, 27, 35, 43, 51, 59, 67, 75]
@@ -33,6 +33,15 @@ pub fn Pedestrian.new(title: Str, door: Int, goal: Int) -> Pedestrian {
 pub fn Pedestrian.walk(edit self, air: [Point], umbrellas: [Umbrella], wind: Wind) {
   claim @is_wet == (old @is_wet or any drop in air { drop.x == @x and drop.y <= 1 })
   claim has_stepped(old self, self, air, umbrellas, wind)
+
+  // A drop that's as low as a dry pedestrian stays on one side of them. It can't get through.
+  claim @is_wet or every drop in air {
+    every from: Point {
+      if falls_to(from, drop, wind) and from.y <= 1 {
+        (from.x <= old @x and drop.x < @x) or (from.x >= old @x and drop.x > @x)
+      }
+    }
+  }
 
   @x += (@goal - @x).sign()
   if air.any(drop => drop.x == @x and drop.y <= head_row) { @is_wet = true }

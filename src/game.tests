@@ -80,6 +80,29 @@ test "a builder's credits are the pedestrians who arrived dry with their help" {
   expect game.credits.of("ann") > 0 and game.credits.of("bo") > 0
 }
 
+test "through a long game, no drop gets past a dry pedestrian at their own height" {
+  var game = new(1), rng = random.new(7), headwinds = Set<Int>()
+  for _ in 0..4000 {
+    add_anything(edit game, edit rng, "ann")
+    walking = game.crowd.pedestrians
+    at_head_height = game.square.air.filter(drop => drop.y == 1)
+    _ = game.tick()
+
+    wind = game.weather.wind
+    for at, was in walking.filter(each => (each.goal - each.x).abs() > 1) {
+      now = game.crowd.pedestrians[at]
+      if now.is_wet { continue }
+      if wind * (now.x - was.x) < 0 { headwinds.add(wind) }
+      for drop in at_head_height {
+        side = (drop.blown(wind).x - now.x).sign()
+        expect side != 0 and side != -(drop.x - was.x).sign()
+      }
+    }
+  }
+
+  expect headwinds.size == 4
+}
+
 test "rust frees every rib tip in the end, and spares the mast" {
   var game = new(1), snaps = List<Snap>()
   _ = game.add(Plan { parent: 1, side: :left, pose: :up, model: :small }, "ann")
