@@ -25,6 +25,8 @@ The spec is a short brief, so these were decided here. The owner may want anothe
 ## Other rules
 - A tick is half a second. In one, a drop falls a row and a pedestrian takes a step. The game goes
   on while nobody is connected, and an absent builder's umbrellas still earn credits.
+- A drop wets a pedestrian if it's on their head or feet after a step, or if it was just in front of
+  their face and the wind blew it at them.
 - A joint at a rib tip loses 1 of its strength every ten ticks. The mast doesn't rust.
 - If several joints are overloaded, an outer one snaps before those that carry it, and the loads are
   then worked out again. The water on what falls is spilled into the air.

@@ -29,24 +29,28 @@ pub fn Pedestrian.new(title: Str, door: Int, goal: Int) -> Pedestrian {
   Pedestrian { title, x: door, goal }
 }
 
-// Takes one step, through the drops in `air`.
+// Takes one step, through the drops in `air`, which have just fallen a row in this wind.
 pub fn Pedestrian.walk(edit self, air: [Point], umbrellas: [Umbrella], wind: Wind) {
-  claim @is_wet == (old @is_wet or any drop in air { drop.x == @x and drop.y <= 1 })
   claim has_stepped(old self, self, air, umbrellas, wind)
 
-  // A drop that's as low as a dry pedestrian stays on one side of them. It can't get through.
+  // A drop that falls from head height stays on one side of a dry pedestrian. It can't get through.
   claim @is_wet or every drop in air {
     every from: Point {
-      if falls_to(from, drop, wind) and from.y <= 1 {
+      if falls_to(from, drop, wind) and from.y == 1 {
         (from.x <= old @x and drop.x < @x) or (from.x >= old @x and drop.x > @x)
       }
     }
   }
 
+  behind = @x
   @x += (@goal - @x).sign()
+  head = Point { x: @x, y: head_row }
   if air.any(drop => drop.x == @x and drop.y <= head_row) { @is_wet = true }
 
-  head = Point { x: @x, y: head_row }
+  // In a headwind, the drop that was in front of their face has changed places with them.
+  from_face = head.blown(wind)
+  if from_face.x == behind and air.has(from_face) { @is_wet = true }
+
   for each in umbrellas {
     if each.is_open and each.builder is some(builder) and each.canopy.shelters(head, wind) {
       @helpers.add(builder)
@@ -114,7 +118,7 @@ pub spec fn has_stepped(
 ) -> Bool {
   now.goal == was.goal
     and now.x == next_column(was)
-    and now.is_wet == (was.is_wet or is_rained_on(now.x, air))
+    and now.is_wet == (was.is_wet or is_rained_on(was.x, now.x, air, wind))
     and every name: Text {
       now.helpers.has(name)
         == (was.helpers.has(name) or is_sheltered_by(now.x, name, umbrellas, wind))
@@ -133,14 +137,18 @@ pub spec fn arrives_owing(
 ) -> Bool {
   next_column(was) == was.goal
     and not was.is_wet
-    and not is_rained_on(was.goal, air)
+    and not is_rained_on(was.x, was.goal, air, wind)
     and (was.helpers.has(name) or is_sheltered_by(was.goal, name, umbrellas, wind))
 }
 
 pub spec fn next_column(each: Pedestrian) -> Int { max(each.x - 1, min(each.goal, each.x + 1)) }
 
-spec fn is_rained_on(x: Int, air: [Point]) -> Bool {
-  any drop in air { drop.x == x and drop.y <= 1 }
+// Whether a step from one column to the next ends in a drop, or meets one coming the other way.
+spec fn is_rained_on(from: Int, to: Int, air: [Point], wind: Int) -> Bool {
+  any drop in air {
+    (drop.x == to and drop.y <= 1)
+      or (drop.x == from and falls_to(Point { x: to, y: 1 }, drop, wind))
+  }
 }
 
 spec fn is_sheltered_by(x: Int, name: Str, umbrellas: [Umbrella], wind: Int) -> Bool {

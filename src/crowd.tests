@@ -38,6 +38,11 @@ test "a drop that's blown into someone's face makes them wet" {
   expect baker.is_wet
 }
 
+test "a drop that lands just behind someone misses them, unless the wind is in their face" {
+  expect not errand([Point { x: 11, y: 0 }], [], each(0, 1, 2)).is_wet
+  expect not errand([Point { x: 11, y: 1 }], [], each(-2, -1, 0, 1, 2)).is_wet
+}
+
 test "the helpers are the builders of the open canopies on the way" {
   umbrellas = [
     overhead(9, "ann"),
