@@ -1,3 +1,6 @@
+import ./shape { Side }
+import ./umbrella { Model }
+
 // Lets one drop fall from the top of a column, and returns the column where it reaches the ground.
 fn Square.follow_drop(edit self, column: Int, wind: Wind) -> Int {
   _ = @rain([column], wind)
@@ -11,6 +14,12 @@ fn Square.follow_drop(edit self, column: Int, wind: Wind) -> Int {
   }
 
   panic("the drop never came down")
+}
+
+// Lets some drops fall from the top of a column in still air, and waits until they've come to rest.
+fn Square.pour(edit self, drops: Int, column: Int) {
+  _ = @rain(List.filled(drops, column), 0)
+  for _ in 0..80 { _ = @rain([], 0) }
 }
 
 test "rain slants with the wind, and runs off the edges" {
@@ -36,6 +45,31 @@ test "runoff opens a folded umbrella, which then moves the drips" {
   expect opened.map(each => each.number) == [2]
   expect square.on_ground == 12
   expect square.follow_drop(35, 0) == 21
+}
+
+test "a folded umbrella gets its own rib tip's runoff, when a neighbor's tip is one cell away" {
+  var square = new()
+  for (parent, side, model, column) in [
+    (1, Side.left, Model.small, 29),
+    (1, Side.right, Model.small, 49),
+    (2, Side.right, Model.medium, 34),
+    (3, Side.left, Model.medium, 44),
+  ] {
+    _ = square.add(Plan { parent, side, pose: :up, model }, "ann")
+    square.pour(model.drops_to_open, column)
+  }
+
+  // Umbrellas 4 and 5 both shed into column 39. If Bo is refused, he lets Ann's open first.
+  _ = square.add(Plan { parent: 4, side: :right, pose: :up, model: :small }, "ann")
+  plan = Plan { parent: 5, side: :left, pose: :down, model: :small }
+  _ = square.add(plan, "bo") catch _ {
+    square.pour(8, 39)
+    square.add(plan, "bo")
+  }
+
+  // Only Bo's side of the gap gets any water.
+  square.pour(3, 43)
+  expect square.contraption.umbrellas[6].drops() == 3
 }
 
 test "no drop slips through a canopy in any wind" {
