@@ -217,6 +217,11 @@ pub fn Contraption.catch_drop(edit self, drop: Point) -> Landing {
   claim water_on(@umbrellas) == water_on(old @umbrellas) + if result is :missed { 0 } else { 1 }
   claim (result is :missed) == every each in old @umbrellas { not is_in_the_way(each, drop) }
 
+  // An umbrella gets every drop that lands on it, so no other can take its water.
+  claim every i, was in old @umbrellas {
+    if is_in_the_way(was, drop) { @umbrellas[i].drops() == was.drops() + 1 }
+  }
+
   // No other umbrella gets any wetter, or opens.
   claim every i, was in old @umbrellas { @umbrellas[i] == was or is_in_the_way(was, drop) }
 
