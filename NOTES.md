@@ -33,6 +33,8 @@ The spec is a short brief, so these were decided here. The owner may want anothe
 - The town's new umbrella goes up, already open, once the wrecks are cleared 24 ticks later.
 - A folded umbrella's weight is at its joint, and the wind has no hold on it. It keeps the space
   that it will open into, and nothing can be fixed to it yet.
+- A folded umbrella sits in the cell just past its rib tip. Where two tips face each other across one
+  cell, a plan for one is refused while the other's umbrella is still folded.
 - A canopy has to fit inside the picture, be above people's heads, and leave a free cell between
   itself and its neighbors. Stems may cross anything.
 - A new umbrella gets the lowest free number, so numbers are used again after a fall.

@@ -1,12 +1,19 @@
 // All the umbrellas, and how they hold one another up.
 import ./load { is_beyond, is_overloaded, load_on }
 import ./shape { Canopy, Point, Wind, are_apart, fits_the_square }
-import ./umbrella { Plan, Umbrella, is_in_the_way, sheds_at }
+import ./umbrella { Plan, Umbrella, is_in_the_way, perch_column, sheds_at }
 
 pub type Contraption { pub readonly umbrellas: List<Umbrella> = [] }
   // Nothing hangs in the air: each umbrella is on the mast, or on a rib tip of another.
   claim every child in @umbrellas {
     child.path.is_empty() or any parent in @umbrellas { holds(parent, child) }
+  }
+
+  // A stem begins at the rib tip that its path names.
+  claim every child in @umbrellas {
+    every parent in @umbrellas {
+      if holds(parent, child) { is_at_the_tip(parent, child) }
+    }
   }
 
   // An umbrella comes after all those that carry it.
@@ -18,6 +25,11 @@ pub type Contraption { pub readonly umbrellas: List<Umbrella> = [] }
   claim every each in @umbrellas { fits_the_square(each.canopy) }
   claim every i in 0..@umbrellas.size {
     every j in 0..i { are_apart(@umbrellas[i].canopy, @umbrellas[j].canopy) }
+  }
+
+  // Two rib tips can face each other across one cell, but two folded umbrellas never share it.
+  claim every i in 0..@umbrellas.size {
+    every j in 0..i { not share_a_perch(@umbrellas[i], @umbrellas[j]) }
   }
 
   // Only the town's umbrella is on the mast, and it's open. The others are fixed up among the rims.
@@ -92,6 +104,16 @@ spec fn holds(parent: Umbrella, child: Umbrella) -> Bool {
   child.path.size > 0 and parent.path == child.path[..child.path.size - 1]
 }
 
+spec fn is_at_the_tip(parent: Umbrella, child: Umbrella) -> Bool {
+  hub = parent.canopy.hub
+  reach = if child.path.last() == :left { -parent.canopy.radius } else { parent.canopy.radius }
+  child.joint.x == hub.x + reach and child.joint.y == hub.y
+}
+
+spec fn share_a_perch(a: Umbrella, b: Umbrella) -> Bool {
+  not a.is_open and not b.is_open and a.joint.y == b.joint.y and perch_column(a) == perch_column(b)
+}
+
 pub fn Contraption.new() -> Contraption { Contraption {} }
 
 // Why an umbrella can't be added. A number is that of the umbrella that's in the way.
@@ -102,6 +124,7 @@ pub type Refusal =
   | tip_taken(Int)
   | no_room
   | would_hit(Int)
+  | perch_taken(Int)
 
 // Puts the town's umbrella on the mast if that's bare, and returns whether it did.
 pub fn Contraption.plant(edit self) -> Bool {
@@ -126,11 +149,15 @@ spec fn planned_canopy(parent: Umbrella, plan: Plan) -> Canopy {
 
 spec fn can_hold(umbrellas: [Umbrella], parent: Umbrella, plan: Plan) -> Bool {
   canopy = planned_canopy(parent, plan)
+  tip = parent.canopy.tip(plan.side)
+  column = tip.x + if plan.side == :left { -1 } else { 1 }
   plan.model is not :giant
     and parent.is_open
     and fits_the_square(canopy)
     and every each in umbrellas {
-      each.path != parent.path + [plan.side] and are_apart(each.canopy, canopy)
+      each.path != parent.path + [plan.side]
+        and are_apart(each.canopy, canopy)
+        and (each.is_open or each.joint.y != tip.y or perch_column(each) != column)
     }
 }
 
@@ -172,6 +199,11 @@ pub fn Contraption.add(edit self, plan: Plan, builder: Str) -> Int fails Refusal
   if not child.canopy.is_in_square() { fail Refusal.no_room }
   if @umbrellas.first_where(each => each.canopy.crowds(child.canopy)) is some(neighbor) {
     fail Refusal.would_hit(neighbor.number)
+  }
+
+  if @umbrellas.first_where(each => not each.is_open and each.perch() == child.perch())
+      is some(neighbor) {
+    fail Refusal.perch_taken(neighbor.number)
   }
 
   prove every each in @umbrellas { not is_beyond(each, child) } by {

@@ -65,6 +65,7 @@ pub fn refusal(reason: Refusal, plan: Plan) -> Text {
     :tip_taken(number) => "That rib tip already holds umbrella {number}.\n"
     :no_room => "It would open outside the square, or too low to walk under.\n"
     :would_hit(number) => "It would open into umbrella {number}.\n"
+    :perch_taken(number) => "Umbrella {number} is folded in that gap. Try again once it's open.\n"
   }
 }
 

@@ -114,5 +114,7 @@ test "news and refusals name what they're about" {
   plan = Plan { parent: 2, side: :left, pose: :up, model: :small }
   expect refusal(:would_hit(5), plan) == "It would open into umbrella 5.\n"
   expect refusal(:tip_taken(5), plan) == "That rib tip already holds umbrella 5.\n"
+  expect refusal(:perch_taken(5), plan)
+    == "Umbrella 5 is folded in that gap. Try again once it's open.\n"
   expect refusal(:no_room, plan) == "It would open outside the square, or too low to walk under.\n"
 }

@@ -59,13 +59,12 @@ test "a folded umbrella gets its own rib tip's runoff, when a neighbor's tip is 
     square.pour(model.drops_to_open, column)
   }
 
-  // Umbrellas 4 and 5 both shed into column 39. If Bo is refused, he lets Ann's open first.
+  // Umbrellas 4 and 5 both shed into column 39, so Bo has to wait until Ann's has left that cell.
   _ = square.add(Plan { parent: 4, side: :right, pose: :up, model: :small }, "ann")
   plan = Plan { parent: 5, side: :left, pose: :down, model: :small }
-  _ = square.add(plan, "bo") catch _ {
-    square.pour(8, 39)
-    square.add(plan, "bo")
-  }
+  expect square.add(plan, "bo") fails :perch_taken(6)
+  square.pour(8, 39)
+  expect square.add(plan, "bo") == 7
 
   // Only Bo's side of the gap gets any water.
   square.pour(3, 43)

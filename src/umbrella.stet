@@ -152,8 +152,11 @@ pub spec fn is_in_the_way(umbrella: Umbrella, cell: Point) -> Bool {
 }
 
 spec fn is_perch(umbrella: Umbrella, cell: Point) -> Bool {
-  cell.y == umbrella.joint.y
-    and cell.x == umbrella.joint.x + if umbrella.path.last() == :left { -1 } else { 1 }
+  cell.y == umbrella.joint.y and cell.x == perch_column(umbrella)
+}
+
+pub spec fn perch_column(umbrella: Umbrella) -> Int {
+  umbrella.joint.x + if umbrella.path.last() == :left { -1 } else { 1 }
 }
 
 // Whether a cell is just past a rib tip of an open umbrella.
