@@ -54,6 +54,11 @@ pub fn Square.rain(edit self, columns: [Int], wind: Wind) -> List<Umbrella> {
     every each in old @contraption.umbrellas { not (each.is_open and is_in_the_way(each, drop)) }
   }
 
+  // Nor is any left on an umbrella that's still folded, so runoff can't slip past one.
+  claim every drop in @air {
+    every each in @contraption.umbrellas { each.is_open or not is_in_the_way(each, drop) }
+  }
+
   var moving = @air.map(drop => drop.blown(wind))
   moving.append(columns.map(x => Point { x, y: shape.height - 1 }))
   @fallen += columns.size
@@ -80,6 +85,10 @@ pub fn Square.rain(edit self, columns: [Int], wind: Wind) -> List<Umbrella> {
       every each in old @contraption.umbrellas {
         not (each.is_open and is_in_the_way(each, passed))
       }
+    }
+
+    invariant every passed in @air {
+      every each in @contraption.umbrellas { each.is_open or not is_in_the_way(each, passed) }
     }
 
     match @contraption.catch_drop(drop) {
