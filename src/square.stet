@@ -49,6 +49,14 @@ pub fn Square.rain(edit self, columns: [Int], wind: Wind) -> List<Umbrella> {
     has_come_by(drop, old @air, columns, old @contraption.umbrellas, wind)
   }
 
+  // And each that was in the air falls on by its own path, unless an umbrella is in its way.
+  claim every was in old @air {
+    was.y == 0 or any cell: Point {
+      falls_to(was, cell, wind)
+        and (@air.has(cell) or any each in old @contraption.umbrellas { could_catch(each, cell) })
+    }
+  }
+
   // None is left inside a canopy that was open.
   claim every drop in @air {
     every each in old @contraption.umbrellas { not (each.is_open and is_in_the_way(each, drop)) }
@@ -68,6 +76,10 @@ pub fn Square.rain(edit self, columns: [Int], wind: Wind) -> List<Umbrella> {
   prove moving == from_above + moving[from_above.size..]
   prove every drop in moving[from_above.size..] { drop.y >= 0 }
   prove moving.count(drop => drop.y < 0) == @air.count(drop => drop.y == 0)
+
+  prove every was in old @air {
+    any cell in moving { falls_to(was, cell, wind) }
+  }
 
   var opened = List<Umbrella>()
   @air.clear()
@@ -91,6 +103,17 @@ pub fn Square.rain(edit self, columns: [Int], wind: Wind) -> List<Umbrella> {
       every each in @contraption.umbrellas { each.is_open or not is_in_the_way(each, passed) }
     }
 
+    invariant every i, was in old @contraption.umbrellas {
+      now = @contraption.umbrellas[i]
+      now.joint == was.joint and now.path == was.path
+    }
+
+    invariant every passed in moving[..at] {
+      passed.y < 0
+        or @air.has(passed)
+        or any each in old @contraption.umbrellas { could_catch(each, passed) }
+    }
+
     match @contraption.catch_drop(drop) {
       :missed if drop.y < 0 => @on_ground += 1
       :missed => @air.push(drop)
@@ -100,6 +123,11 @@ pub fn Square.rain(edit self, columns: [Int], wind: Wind) -> List<Umbrella> {
   }
 
   opened
+}
+
+// Whether a cell is on an umbrella as it is, or as it would be if it sprang open.
+spec fn could_catch(each: Umbrella, cell: Point) -> Bool {
+  is_in_the_way(each, cell) or is_in_the_way(Umbrella { ..each, is_open: true }, cell)
 }
 
 pub spec fn has_come_by(
