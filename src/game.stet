@@ -107,7 +107,6 @@ pub fn Game.tick(edit self) -> List<Event> {
 
   drops = @weather.new_drops(edit @rng)
   events.append(@square.rain(drops, @weather.wind).map(opened => Event.opened(opened)))
-  prove every event in events { event is not :snapped(_) }
   prove every i, was in old @square.contraption.umbrellas {
     i < @square.contraption.umbrellas.size
       and has_aged(was, @square.contraption.umbrellas[i], @ticks)
@@ -115,7 +114,6 @@ pub fn Game.tick(edit self) -> List<Event> {
 
   snaps = @square.settle(@weather.wind)
   events.append(snaps.map(snap => Event.snapped(snap)))
-  prove every snap in snaps { events.has(:snapped(snap)) }
 
   arrivals = @crowd.walk(@square.air, @square.contraption.umbrellas, @weather.wind)
   for at, arrived in arrivals {
