@@ -26,7 +26,8 @@ pub const help = """
   joint strains it most, and water and wind add to that. Joints slowly rust.
 
   Pedestrians walk between doors (H). One drop turns a dry one (@) wet (x). If
-  one arrives dry, every builder who sheltered them on the way gets a credit.
+  one arrives dry, you get a credit if you sheltered them at a step where the
+  town's umbrella didn't. So build beyond the town's shelter.
 
   """
 

@@ -20,7 +20,7 @@ pub type Pedestrian {
   pub readonly x: Int,
   pub readonly goal: Int,
   pub readonly is_wet: Bool = false,
-  pub readonly helpers: Set<Text> = Set(),  // the builders whose canopies have sheltered them
+  pub readonly helpers: Set<Text> = Set(),  // who sheltered them where the town didn't
 }
   // Nobody dries off on the way.
   claim every method { @is_wet or not old @is_wet }
@@ -51,10 +51,10 @@ pub fn Pedestrian.walk(edit self, air: [Point], umbrellas: [Umbrella], wind: Win
   from_face = head.blown(wind)
   if from_face.x == behind and air.has(from_face) { @is_wet = true }
 
+  // Nobody is a helper at a step that the town's own umbrella shelters.
+  if umbrellas.any(each => each.builder is none and each.shelters(head, wind)) { return }
   for each in umbrellas {
-    if each.is_open and each.builder is some(builder) and each.canopy.shelters(head, wind) {
-      @helpers.add(builder)
-    }
+    if each.builder is some(builder) and each.shelters(head, wind) { @helpers.add(builder) }
   }
 }
 
@@ -120,8 +120,7 @@ pub spec fn has_stepped(
     and now.x == next_column(was)
     and now.is_wet == (was.is_wet or is_rained_on(was.x, now.x, air, wind))
     and every name: Text {
-      now.helpers.has(name)
-        == (was.helpers.has(name) or is_sheltered_by(now.x, name, umbrellas, wind))
+      now.helpers.has(name) == (was.helpers.has(name) or is_helped_by(now.x, name, umbrellas, wind))
     }
 }
 
@@ -138,7 +137,7 @@ pub spec fn arrives_owing(
   next_column(was) == was.goal
     and not was.is_wet
     and not is_rained_on(was.x, was.goal, air, wind)
-    and (was.helpers.has(name) or is_sheltered_by(was.goal, name, umbrellas, wind))
+    and (was.helpers.has(name) or is_helped_by(was.goal, name, umbrellas, wind))
 }
 
 pub spec fn next_column(each: Pedestrian) -> Int { max(each.x - 1, min(each.goal, each.x + 1)) }
@@ -151,8 +150,19 @@ spec fn is_rained_on(from: Int, to: Int, air: [Point], wind: Int) -> Bool {
   }
 }
 
+// Whether this builder shelters a step to column `x`, and the town doesn't.
+spec fn is_helped_by(x: Int, name: Str, umbrellas: [Umbrella], wind: Int) -> Bool {
+  is_sheltered_by(x, name, umbrellas, wind) and not is_sheltered_by_the_town(x, umbrellas, wind)
+}
+
 spec fn is_sheltered_by(x: Int, name: Str, umbrellas: [Umbrella], wind: Int) -> Bool {
   any each in umbrellas {
     each.is_open and each.builder == name and shades_head(each.canopy, x, wind)
+  }
+}
+
+spec fn is_sheltered_by_the_town(x: Int, umbrellas: [Umbrella], wind: Int) -> Bool {
+  any each in umbrellas {
+    each.is_open and each.builder is none and shades_head(each.canopy, x, wind)
   }
 }

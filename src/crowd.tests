@@ -50,9 +50,21 @@ test "the helpers are the builders of the open canopies on the way" {
     overhead(22, "bo"),
     overhead(23, "cy"),
     Umbrella { ..overhead(15, "di"), is_open: false },
-    Umbrella { ..overhead(15, "nobody"), builder: none },
   ]
   expect errand([], umbrellas, 0).helpers == Set.of(["ann", "bo"])
+}
+
+test "the town's shelter makes nobody a helper, and ends where its canopy does" {
+  // The town shelters the steps to 12 through 18, and not the last one, to 19.
+  town = Umbrella { ..overhead(15, "nobody"), builder: none }
+  var umbrellas: List<Umbrella> = [
+    overhead(9, "ann"),
+    overhead(15, "bo"),
+    overhead(16, "cy"),
+    overhead(22, "di"),
+  ]
+  umbrellas.insert(each(0, 4), town)
+  expect errand([], umbrellas, 0).helpers == Set.of(["cy", "di"])
 }
 
 test "the wind moves the shelter" {

@@ -112,6 +112,18 @@ test "help names every command" with scenarios {
   })
 }
 
+test "help says to build beyond the town's shelter" with scenarios {
+  with_server(() => {
+    join("ann")
+    expect send("ann", "help\n")
+      .replace("\n", " ")
+      .contains(
+        "you get a credit if you sheltered them at a step where the town's umbrella didn't."
+          + " So build beyond the town's shelter."
+      )
+  })
+}
+
 // Returns the counts under a picture: the drops that have fallen, and then where they are.
 fn counts(picture: Str) -> List<Int> {
   line = picture.lines().first_where(line => line.contains(" drops = ")) else panic("no counts")

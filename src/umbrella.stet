@@ -1,5 +1,5 @@
 // One umbrella, and the models that it comes in.
-import ./shape { Canopy, Point, Pose, Side }
+import ./shape { Canopy, Point, Pose, Side, Wind }
 
 // `rib_strength` is the strength of the joint at each of its rib tips.
 pub table Model | radius: Int | drops_to_open: Int | weight: Int | rib_strength: Int {
@@ -85,6 +85,10 @@ pub fn Umbrella.perch(self) -> Point {
 
 pub fn Umbrella.catches(self, drop: Point) -> Bool {
   if @is_open { @canopy.covers(drop) } else { drop == @perch() }
+}
+
+pub fn Umbrella.shelters(self, point: Point, wind: Wind) -> Bool {
+  @is_open and @canopy.shelters(point, wind)
 }
 
 // Takes a drop that has landed on it, which may be the one that springs it open.
