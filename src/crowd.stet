@@ -25,6 +25,11 @@ pub type Pedestrian {
   // Nobody dries off on the way.
   claim every method { @is_wet or not old @is_wet }
 
+  // Nor does anyone who has helped them stop being a helper.
+  claim every method {
+    every name: Text { @helpers.has(name) or not (old @helpers).has(name) }
+  }
+
 pub fn Pedestrian.new(title: Str, door: Int, goal: Int) -> Pedestrian {
   Pedestrian { title, x: door, goal }
 }

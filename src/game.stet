@@ -5,6 +5,7 @@ import ./contraption { Refusal, Snap, was_too_much }
 import ./credits { Credits }
 import ./crowd { Crowd, Pedestrian, arrives_owing, has_stepped, is_setting_out, next_column, owes }
 import ./load { is_beyond, is_overloaded }
+import ./shape { shades_head }
 import ./square { Square }
 import ./umbrella { Plan, Umbrella }
 import ./weather { Weather }
@@ -82,6 +83,17 @@ pub fn Game.tick(edit self) -> List<Event> {
       == (old @credits).of(name) + (old @crowd.pedestrians).count(
         was => arrives_owing(was, name, @square.air, @square.contraption.umbrellas, @weather.wind)
       )
+  }
+
+  // Nobody gets ahead by building where the umbrella on the mast already keeps the rain off.
+  claim every name: Text {
+    @credits.of(name) == (old @credits).of(name) or any was in old @crowd.pedestrians {
+      is_covered = any each in @square.contraption.umbrellas {
+        each.path.is_empty() and shades_head(each.canopy, was.goal, @weather.wind)
+      }
+
+      next_column(was) == was.goal and (was.helpers.has(name) or not is_covered)
+    }
   }
 
   // Nobody is missed: each pedestrian walks on until they reach their door.
