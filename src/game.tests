@@ -1,6 +1,16 @@
 import ./helpers { add_anything }
 import ./load
 
+// A new game in which this many names have a credit each. They're builder0, builder1 and so on.
+pub fn with_credited_names(count: Int) -> Game {
+  var game = new(1), pedestrian = Pedestrian("a poet", 35, 36)
+  canopies =
+    List.filled_by(count, at => Umbrella { ..umbrella.on_the_mast(), builder: "builder{at}" })
+  pedestrian.walk([], canopies, 0)
+  expect game.credits.award(pedestrian) and game.credits.builder_count() == count
+  game
+}
+
 test "no weather brings down the town's umbrella by itself" {
   var game = new(each(1, 2))
   for _ in 0..10_000 {

@@ -1,6 +1,7 @@
 // These tests run the real main on a simulated network and clock.
 import tasks
 import server/scenarios { checkpoint, close, send_sigterm, wait, write_bytes }
+import ./game
 
 fn with_server(scenario: fn()) {
   scenarios.run(main, settings: ["--listen", "127.0.0.1:8090", "--seed", "1"], scenario)
@@ -34,6 +35,48 @@ test "of players who ask for one name at once, one gets it" with scenarios {
   with_server(() => {
     replies = simulate(only: [], () => tasks.map_index(3, i => send("client-{i}", "ann\n")))
     expect replies.count(reply => reply.contains("Welcome, ann.")) == 1
+  })
+}
+
+// Talks to players as main does, but in a game where this many names have credits already.
+fn with_credited_names(count: Int, scenario: fn()) {
+  scenarios.run(() => serve_credited_names(count), scenario)
+}
+
+fn serve_credited_names(count: Int) -> u8 {
+  with Shared = state.starting_from(game.with_credited_names(count)) {
+    expect listener.serve(
+      "127.0.0.1",
+      scenarios.port,
+      talk.options,
+      _ => {},
+      connection => talk.handle_connection(edit connection),
+      talk.send_goodbye,
+    )
+  }
+
+  0
+}
+
+test "a new name is let in while 9,999 have credits" with scenarios {
+  with_credited_names(9_999, () => {
+    // Being in the square doesn't put a name on the list.
+    join("ann")
+    join("bo")
+  })
+}
+
+test "once 10,000 names have credits, a newcomer is told so, and may try one of those"
+    with scenarios {
+  with_credited_names(each(10_000, 10_001), () => {
+    refusal = "The list of builders is full. What name have you built under?\n"
+    expect send("newcomer", "") == "The Branching Umbrella. It's raining. What's your name?\n"
+    expect send("newcomer", "ann\n") == refusal
+    expect send("newcomer", "bo\n") == refusal
+
+    expect send("newcomer", "builder9999\n").contains("Welcome, builder9999.")
+    expect send("newcomer", "who\n") == "In the square: builder9999.\n"
+    expect send("newcomer", "scores\n").ends_with("You have kept 1 pedestrian dry.\n")
   })
 }
 

@@ -1,6 +1,10 @@
 import random
 import ./shape { Pose, Side }
 
+pub fn starting_from(take game: Game) -> SharedState<State> {
+  shared_state.new(State { game: Frozen.of(game) }, State.visit_tables)
+}
+
 test "each event of a tick is in the news, and builders are thanked once for each credit" {
   var state = State { game: Frozen.of(game.new(1)) }, tx = Tx.for_test(), rng = random.new(7)
   var thanks = Map<Text, Int>(), busy_ticks = 0
