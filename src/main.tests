@@ -38,17 +38,22 @@ test "of players who ask for one name at once, one gets it" with scenarios {
   })
 }
 
-// Talks to players as main does, but in a game where this many names have credits already.
 fn with_credited_names(count: Int, scenario: fn()) {
-  scenarios.run(() => serve_credited_names(count), scenario)
+  scenarios.run(() => serve(game.with_credited_names(count), talk.options), scenario)
 }
 
-fn serve_credited_names(count: Int) -> u8 {
-  with Shared = state.starting_from(game.with_credited_names(count)) {
+fn with_room_for(players: Int, scenario: fn()) {
+  options = listener.Options { ..talk.options, max_connections: players }
+  scenarios.run(() => serve(game.new(1), options), scenario)
+}
+
+// Talks to players as main does, but with a test's own game and options, and with no clock.
+fn serve(start: game.Game, options: listener.Options) -> u8 {
+  with Shared = state.starting_from(start) {
     expect listener.serve(
       "127.0.0.1",
       scenarios.port,
-      talk.options,
+      options,
       _ => {},
       connection => talk.handle_connection(edit connection),
       talk.send_goodbye,
@@ -77,6 +82,25 @@ test "once 10,000 names have credits, a newcomer is told so, and may try one of 
     expect send("newcomer", "builder9999\n").contains("Welcome, builder9999.")
     expect send("newcomer", "who\n") == "In the square: builder9999.\n"
     expect send("newcomer", "scores\n").ends_with("You have kept 1 pedestrian dry.\n")
+  })
+}
+
+test "someone who is turned away from a full server is told so, and the others play on"
+    with scenarios {
+  with_room_for(2, () => {
+    join("ann")
+    join("bo")
+    wait(each(0s, 2m))  // Players who only listen keep their places too.
+
+    refused = write_bytes("cy", each("", "cy\n"), 1s)
+    expect refused.bytes() == "The square is full. Try again later.\n" and refused.is_closed()
+    expect send("ann", "add 1 left\n").contains("Umbrella 2 is yours.")
+    expect send("bo", "who\n").contains("In the square: ann, bo.\n")
+
+    close("cy")
+    close("bo")
+    wait(1s)
+    join("cy")
   })
 }
 
