@@ -5,7 +5,7 @@ None.
 
 ## Rules that must always hold
 1. Every drop that has fallen is on a canopy, in the air or on the ground, and the counts add up.
-2. A joint snaps only when the load it carries exceeds its strength.
+2. A joint snaps only when the load it carries exceeds its strength, both with braces counted.
 3. When a joint snaps, everything attached beyond it falls, and nothing else does. Nothing is left
    hanging in the air.
 4. A folded umbrella springs open when enough water has landed on it, and never before.
@@ -13,6 +13,8 @@ None.
 6. I get one credit for each pedestrian who arrives dry, and whom I sheltered at a step where the
    town's umbrella didn't. I get none for anyone else.
 7. I never lose a credit.
+8. My braces in hand and on standing joints always add up to four. Only I or a fall can take one off.
+9. A forecast accepts just the plans that `add` would.
 
 ## Other rules
 - A tick is half a second. In one, a drop falls a row and a pedestrian takes a step. The game goes
@@ -26,8 +28,25 @@ None.
   in that tick's wind. The town's is judged in the same way. A step that the town's shelters makes
   nobody a helper, whether their canopy is above the town's or below it. One other step is enough,
   and no later step undoes it. Only helpers are thanked.
-- A joint at a rib tip loses 1 of its strength every ten ticks. The mast doesn't rust, but it snaps
-  like any other joint. Nobody can take an umbrella down.
+- At every tenth tick of the game, each joint at a rib tip that has no brace just then loses 1 of its
+  strength. Earlier rust stays under a brace. The mast doesn't rust, but it snaps like any other
+  joint. Nobody can take an umbrella down.
+- `brace` is refused if there's no such umbrella, then if I have none in hand, and then if the joint
+  has three. It's never refused for its weight, so it can snap a joint below it at the next tick.
+- `unbrace` is refused if there's no such umbrella, then if none of the braces there is mine, and
+  then if that joint or one that carries it would be overloaded right now without the brace. That
+  refusal names the outermost such joint, with its figures without the brace.
+- The others hear of each `brace` and `unbrace`. A refusal or a forecast changes nothing, and makes
+  no news.
+- After a "Crack!", each owner of braces that fell is told how many they get back, once for that
+  snap. An owner who is away gets them back too, and isn't told.
+- Braces catch no rain, give no shelter and earn no credit. The mast's `&` is at its foot, behind any
+  pedestrian.
+- `brace` and `unbrace` read their number as `add` does, so `-1` is an umbrella that isn't there, and
+  a number too long for 64 bits gets the "Try:" line.
+- A forecast lists the joints in the order of `joints`. "at risk", "planned" and "braced by" come in
+  that order, with a name for each brace, in order of name. A plan that `add` would refuse gets only
+  that refusal.
 - If several joints are overloaded, an outer one snaps before those that carry it, and the loads are
   then worked out again. The water on what falls is spilled into the air.
 - A folded umbrella that falls may be drawn as an open wreck.
@@ -43,7 +62,8 @@ None.
 - A name is 1 to 16 ASCII letters or digits, and is turned to lower case. Anything else in place of
   a name ends the connection, and so does a minute's silence there or in the middle of a line, or a
   line of more than 256 bytes.
-- Names aren't private. Anyone may use one that isn't in the square just now, and gets its credits.
+- Names aren't private. Anyone may use one that isn't in the square just now, and gets its credits
+  and its braces.
 - A player who has output waiting and reads none of it for a minute is disconnected.
 - Once 10,000 names have credits, only those names are let in. A newcomer is told why, and may try
   another name on the same connection. Old names don't make way for new ones.
