@@ -1,7 +1,10 @@
 // All the umbrellas, and how they hold one another up.
-import ./load { is_beyond, is_overloaded, load_on }
+import ./load { is_beyond, is_overloaded, load_on, strength_of }
 import ./shape { Canopy, Point, Wind, are_apart, fits_the_square }
 import ./umbrella { Plan, Umbrella, is_in_the_way, perch_column, sheds_at }
+
+const braces_per_name = 4
+const braces_per_joint = 3
 
 pub type Contraption { pub readonly umbrellas: List<Umbrella> = [] }
   // Nothing hangs in the air: each umbrella is on the mast, or on a rib tip of another.
@@ -44,9 +47,13 @@ pub type Contraption { pub readonly umbrellas: List<Umbrella> = [] }
   // Only a snap brings an umbrella down.
   claim every method except [snap] { all_still_stand(old @umbrellas, @umbrellas) }
 
-  // Only rust changes a joint's strength.
+  // Only rust and braces change a joint's strength.
   claim every method except [snap, rust] {
-    every i, was in old @umbrellas { @umbrellas[i].strength == was.strength }
+    every i, was in old @umbrellas { @umbrellas[i].bare_strength == was.bare_strength }
+  }
+
+  claim every method except [snap, brace] {
+    every i, was in old @umbrellas { @umbrellas[i].braces == was.braces }
   }
 
   // An umbrella only opens once it has enough water.
@@ -87,7 +94,8 @@ spec fn all_still_stand(before: [Umbrella], after: [Umbrella]) -> Bool {
       ..before[i],
       is_open: after[i].is_open,
       water: after[i].water,
-      strength: after[i].strength,
+      bare_strength: after[i].bare_strength,
+      braces: after[i].braces,
     }
   }
 }
@@ -139,7 +147,8 @@ spec fn is_as_planned(added: Umbrella, parent: Umbrella, plan: Plan) -> Bool {
     and added.path == parent.path + [plan.side]
     and added.joint == parent.canopy.tip(plan.side)
     and added.canopy == planned_canopy(parent, plan)
-    and added.strength == parent.model.rib_strength
+    and added.bare_strength == parent.model.rib_strength
+    and added.braces.is_empty()
     and added.water.left + added.water.right == 0
 }
 
@@ -242,6 +251,21 @@ fn Contraption.unused_number(self) -> Int {
   number
 }
 
+// A brace is in its owner's hand unless it's on a standing joint, so a fall gives it back.
+pub fn Contraption.braces_in_hand(self, owner: Str) -> Int {
+  braces_per_name - @umbrellas.sum(each => each.braces.count(name => name == owner))
+}
+
+pub type BraceRefusal = no_such_umbrella | none_in_hand | joint_full
+
+// Puts one of the owner's braces on the joint that holds an umbrella.
+pub fn Contraption.brace(edit self, number: Int, owner: Str) fails BraceRefusal {
+  at = @umbrellas.find_where(each => each.number == number) else fail BraceRefusal.no_such_umbrella
+  if @braces_in_hand(owner) == 0 { fail BraceRefusal.none_in_hand }
+  if @umbrellas[at].braces.size == braces_per_joint { fail BraceRefusal.joint_full }
+  @umbrellas[at].braces.push(owner)
+}
+
 pub type Landing = missed | held | opened(Umbrella)
 
 // Gives a drop to the umbrella that's in its cell, if there is one.
@@ -275,15 +299,16 @@ pub fn Contraption.drain(edit self, edit air: List<Point>) {
   for edit each in @umbrellas { each.drain(edit air) }
 }
 
-// Weakens each joint at a rib tip. Without this, a contraption with no room left on it could
-// stand forever, and newcomers would have nothing to do.
+// Weakens each joint at a rib tip, unless it's braced. Without this, any contraption with no room
+// left on it could stand forever, and newcomers would have nothing to do.
 pub fn Contraption.rust(edit self) {
   claim every i, was in old @umbrellas {
-    @umbrellas[i].strength == was.strength - if was.path.is_empty() { 0 } else { 1 }
+    @umbrellas[i].bare_strength
+      == was.bare_strength - if was.path.is_empty() or was.braces.size > 0 { 0 } else { 1 }
   }
 
   for edit each in @umbrellas {
-    if not each.path.is_empty() { each.strength -= 1 }
+    if not each.path.is_empty() and each.braces.is_empty() { each.bare_strength -= 1 }
   }
 }
 
@@ -299,7 +324,7 @@ pub spec fn was_too_much(snap: Snap, wind: Int) -> Bool {
   snap.fallen.has(snap.base)
     and (every each in snap.fallen { is_beyond(each, snap.base) })
     and snap.load == load_on(snap.fallen, snap.base, wind)
-    and snap.load > snap.base.strength
+    and snap.load > strength_of(snap.base)
 }
 
 // Snaps one overloaded joint, if there is any.
@@ -336,7 +361,7 @@ pub fn Contraption.snap(edit self, wind: Wind) -> Snap? {
   // An umbrella comes after the one that holds it, so an outer joint goes first. That may be
   // enough to save the joints below it.
   base = copy try @umbrellas.last_where(
-    each => load.on_joint(@umbrellas, each, wind).total() > each.strength
+    each => load.on_joint(@umbrellas, each, wind).total() > each.strength()
   )
   total = load.on_joint(@umbrellas, base, wind).total()
   fallen = @umbrellas.filter(each => each.hangs_from(base))

@@ -34,7 +34,7 @@ test "a model has README's width and weight, and gives its strength to the joint
   expect contraption.load_on(1, 0).weight == weight
 
   _ = contraption.grow(2, :left, :up, each(Model.small, Model.medium, Model.large))
-  expect contraption.umbrellas.map(each => each.strength) == [1100, 700, strength]
+  expect contraption.umbrellas.map(each => each.strength()) == [1100, 700, strength]
 }
 
 test "a plan is refused if its tip or its space isn't free" {
@@ -123,7 +123,7 @@ test "a joint holds a load that equals its strength, and snaps at one drop more"
   _ = contraption.grow(1, :right, :up, :small)
   contraption.umbrellas[1].water.left = 700 - 20
   contraption.umbrellas[2].water.left = 100  // This keeps the mast from being too lopsided.
-  contraption.umbrellas[0].strength = 9000
+  contraption.umbrellas[0].bare_strength = 9000
   expect contraption.snap(0) is none
 
   contraption.umbrellas[1].water.right = 1
@@ -153,10 +153,77 @@ test "of two overloaded joints the outer one snaps, which can save the inner one
   _ = contraption.grow(2, :left, :up, :small)
   contraption.umbrellas[2].water.left = 700
   expect contraption.umbrellas.all(
-    each => load.on_joint(contraption.umbrellas, each, 0).total() > each.strength
+    each => load.on_joint(contraption.umbrellas, each, 0).total() > each.strength()
   )
 
   expect contraption.snap(0) is some(snap) and snap.base.number == 3
   expect contraption.snap(0) is none
   expect contraption.numbers() == [1, 2]
+}
+
+fn Contraption.strengths(self) -> List<Int> { @umbrellas.map(each => each.strength()) }
+
+test "a brace adds 300 to its own joint, and weighs 10 there in any wind, open or folded" {
+  wind: Wind = each(-2, 0, 2)
+  var contraption = planted()
+  _ = contraption.grow(1, :left, :down, :large)
+  _ = contraption.grow(2, :left, :up, :large)
+  _ = contraption.grow(1, :right, :up, :small)
+  contraption.umbrellas[2].is_open = each(true, false)
+  before = List.filled_by(4, at => contraption.load_on(at, wind))
+
+  contraption.brace(3, "bo")
+  expect contraption.strengths() == [1100, 700, 700, 700]
+  for at, (weight, twist) in [(10, 10 * -21), (10, 10 * -12), (10, 0), (0, 0)] {
+    expect contraption.load_on(at, wind)
+      == load.Load { weight: before[at].weight + weight, twist: before[at].twist + twist }
+  }
+}
+
+test "a name has four braces and a joint takes three, and a refusal changes nothing" {
+  var contraption = planted()
+  _ = contraption.grow(1, :left, :up, :small)
+  for number in [1, 1, 1, 2] { contraption.brace(number, "ann") }
+
+  before = copy contraption
+  expect contraption.brace(3, "ann") fails :no_such_umbrella
+  expect contraption.brace(each(1, 2), "ann") fails :none_in_hand
+  expect contraption.brace(1, "bo") fails :joint_full
+  expect contraption == before and contraption.strengths() == [2000, 1000]
+  expect contraption.braces_in_hand("ann") == 0 and contraption.braces_in_hand("bo") == 4
+}
+
+test "a brace keeps the rust off its own joint, and no other" {
+  var contraption = planted()
+  _ = contraption.grow(1, :left, :up, :small)
+  _ = contraption.grow(2, :left, :up, :small)
+  contraption.rust()
+  contraption.brace(2, "bo")
+  contraption.rust()
+  expect contraption.strengths() == [1100, 999, 198]
+}
+
+test "a braced joint holds a load that equals its strength, and its fall frees the brace" {
+  var contraption = planted()
+  _ = contraption.grow(1, :left, :up, :small)
+  contraption.brace(1, "bo")
+  contraption.brace(2, "bo")
+  contraption.umbrellas[1].water.left = 1000 - 20 - 10
+  contraption.umbrellas[0].bare_strength = 9000
+  expect contraption.snap(0) is none
+
+  contraption.umbrellas[1].water.right = 1
+  expect contraption.snap(0) is some(snap) and snap.load == 1001 and snap.base.number == 2
+  expect contraption.braces_in_hand("bo") == 3
+}
+
+test "a brace isn't refused for its weight, though that snaps the joint below" {
+  var contraption = planted()
+  _ = contraption.grow(1, :left, :up, :small)
+  _ = contraption.grow(2, :left, :up, :small)
+  contraption.umbrellas[1].bare_strength = contraption.load_on(1, 0).total()
+  expect contraption.snap(0) is none
+
+  contraption.brace(3, "bo")
+  expect contraption.snap(0) is some(snap) and snap.base.number == 2
 }

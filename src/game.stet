@@ -147,7 +147,12 @@ pub fn Game.tick(edit self) -> List<Event> {
 
 // Whether `now` is the umbrella that `was` has become in the tick with this number.
 spec fn has_aged(was: Umbrella, now: Umbrella, tick: Int) -> Bool {
-  rust = if tick % 10 == 0 and not was.path.is_empty() { 1 } else { 0 }
-  now.strength == was.strength - rust
-    and now == Umbrella { ..was, is_open: now.is_open, water: now.water, strength: now.strength }
+  rust = if tick % 10 == 0 and not was.path.is_empty() and was.braces.is_empty() { 1 } else { 0 }
+  now.bare_strength == was.bare_strength - rust
+    and now == Umbrella {
+      ..was,
+      is_open: now.is_open,
+      water: now.water,
+      bare_strength: now.bare_strength,
+    }
 }

@@ -28,7 +28,7 @@ test "through a long game, the counts add up and umbrellas keep opening and fall
       match event {
         :opened(_) => openings += 1
         :snapped(snap) => {
-          expect snap.load > snap.base.strength
+          expect snap.load > snap.base.strength()
           snaps += 1
           change -= snap.fallen.size
         }
@@ -58,7 +58,7 @@ test "in every wind, a tick blows the rain and strains the joints by the wind th
     expect highest.all(drop => game.square.air.has(drop.blown(wind)))
 
     standing = game.square.contraption.umbrellas
-    expect standing.all(each => load.on_joint(standing, each, wind).total() <= each.strength)
+    expect standing.all(each => load.on_joint(standing, each, wind).total() <= each.strength())
     for event in events {
       :snapped(snap) = event else continue
       expect snap.load == load.on_joint(snap.fallen, snap.base, wind).total()
@@ -117,7 +117,7 @@ test "rust frees every rib tip in the end, and spares the mast" {
   var game = new(1), snaps = List<Snap>()
   _ = game.add(Plan { parent: 1, side: :left, pose: :up, model: :small }, "ann")
   for _ in 0..100 { _ = game.tick() }
-  expect game.square.contraption.umbrellas.map(each => each.strength) == [1100, 690]
+  expect game.square.contraption.umbrellas.map(each => each.strength()) == [1100, 690]
 
   for _ in 100..7000 {
     for event in game.tick() {
@@ -125,6 +125,6 @@ test "rust frees every rib tip in the end, and spares the mast" {
     }
   }
 
-  expect snaps is [snap] and snap.base.number == 2 and snap.load > snap.base.strength
-  expect game.square.contraption.umbrellas.map(each => each.strength) == [1100]
+  expect snaps is [snap] and snap.base.number == 2 and snap.load > snap.base.strength()
+  expect game.square.contraption.umbrellas.map(each => each.strength()) == [1100]
 }

@@ -1,7 +1,8 @@
-// The load on a joint. It's the weight of everything beyond the joint, water included, plus a share
-// of the twist, which comes from weight that's off to one side and from the wind. A drop weighs 1.
+// The load on a joint. It's the weight of everything beyond the joint, water and braces included,
+// plus a share of the twist, which comes from weight that's off to one side and from the wind. A
+// drop weighs 1.
 import ./shape { Wind }
-import ./umbrella { Umbrella }
+import ./umbrella { Umbrella, brace_weight }
 
 // A weight that's this many columns off to one side strains a joint as much again as it weighs.
 const leverage = 4
@@ -22,7 +23,9 @@ pub fn on_joint(umbrellas: [Umbrella], base: Umbrella, wind: Wind) -> Load {
   for each in umbrellas {
     if not each.hangs_from(base) { continue }
     own_weight = each.model.weight + each.drops()
-    weight += own_weight
+    braces_weight = brace_weight * each.braces.size
+    weight += own_weight + braces_weight
+    twist += braces_weight * (each.joint.x - base.joint.x)
     if each.is_open {
       twist += own_weight * (each.canopy.hub.x - base.joint.x)
       twist += wind * each.canopy.radius * (each.canopy.hub.y - base.joint.y)
@@ -39,8 +42,10 @@ pub fn on_joint(umbrellas: [Umbrella], base: Umbrella, wind: Wind) -> Load {
 pub spec fn is_beyond(each: Umbrella, base: Umbrella) -> Bool { base.path.is_prefix_of(each.path) }
 
 pub spec fn is_overloaded(umbrellas: [Umbrella], base: Umbrella, wind: Int) -> Bool {
-  load_on(umbrellas, base, wind) > base.strength
+  load_on(umbrellas, base, wind) > strength_of(base)
 }
+
+pub spec fn strength_of(base: Umbrella) -> Int { base.bare_strength + 300 * base.braces.size }
 
 pub spec fn load_on(umbrellas: [Umbrella], base: Umbrella, wind: Int) -> Int {
   weight = umbrellas.sum(each => weight_share(each, base))
@@ -55,16 +60,20 @@ pub proof fn branch_is_whole_load(umbrellas: [Umbrella], base: Umbrella, wind: I
 }
 
 spec fn weight_share(each: Umbrella, base: Umbrella) -> Int {
-  if is_beyond(each, base) { each.model.weight + each.water.left + each.water.right } else { 0 }
+  if is_beyond(each, base) { wet_weight(each) + 10 * each.braces.size } else { 0 }
 }
 
-// A folded umbrella's weight is at its own joint, and the wind gets no hold on it.
+// The weight of a brace or a folded umbrella is at its own joint, and the wind gets no hold on it.
 spec fn twist_share(each: Umbrella, base: Umbrella, wind: Int) -> Int {
   if not is_beyond(each, base) { return 0 }
+  from_braces = 10 * each.braces.size * (each.joint.x - base.joint.x)
   if not each.is_open {
-    return weight_share(each, base) * (each.joint.x - base.joint.x)
+    return from_braces + wet_weight(each) * (each.joint.x - base.joint.x)
   }
 
-  weight_share(each, base) * (each.canopy.hub.x - base.joint.x)
+  from_braces
+    + wet_weight(each) * (each.canopy.hub.x - base.joint.x)
     + wind * each.canopy.radius * (each.canopy.hub.y - base.joint.y)
 }
+
+spec fn wet_weight(each: Umbrella) -> Int { each.model.weight + each.water.left + each.water.right }

@@ -3,7 +3,7 @@ import ./contraption { Refusal, Snap, water_on }
 import ./credits { Credits }
 import ./draw
 import ./game { Event, Game }
-import ./load { load_on }
+import ./load { load_on, strength_of }
 import ./news { Notice }
 import ./umbrella { Plan, Umbrella }
 
@@ -50,7 +50,7 @@ fn describe_snap(snap: Snap) -> Text {
   base = snap.base
   others = snap.fallen.filter(each => each.number != base.number).map(each => "{each.number}")
   company = if others.is_empty() { "" } else { " Down with it: {others.join(", ")}." }
-  "Crack! {describe_umbrella(base)} snaps off, at load {snap.load}/{base.strength}.{company}"
+  "Crack! {describe_umbrella(base)} snaps off, at load {snap.load}/{base.strength()}.{company}"
 }
 
 pub fn addition(builder: Str, number: Int, plan: Plan) -> Text {
@@ -91,10 +91,10 @@ pub fn joints(game: Game) -> Text {
 fn describe_load(game: Game, base: Umbrella) -> (Text, Text) {
   // It's the load that would snap the joint, in the wind that's blowing now.
   claim result.0
-    == "load {load_on(game.square.contraption.umbrellas, base, game.weather.wind)}/{base.strength}"
+    == "load {load_on(game.square.contraption.umbrellas, base, game.weather.wind)}/{strength_of(base)}"
 
   carried = load.on_joint(game.square.contraption.umbrellas, base, game.weather.wind)
-  ("load {carried.total()}/{base.strength}", describe_twist(carried.twist))
+  ("load {carried.total()}/{base.strength()}", describe_twist(carried.twist))
 }
 
 fn describe_twist(twist: Int) -> Str {

@@ -74,7 +74,7 @@ fn check_joints(game: Game) {
     listed =
       unlisted.remove(unlisted.find_where(each => each.number == number) else panic("{line}"))
     total = load.on_joint(umbrellas, listed, game.weather.wind).total()
-    expect line.contains(" load {total}/{listed.strength} ")
+    expect line.contains(" load {total}/{listed.strength()} ")
     expect line.contains(" {listed.builder else "the town"} ")
     expect line.contains(" {listed.drops()}{if listed.is_open { " drop" } else { "/" }}")
 
@@ -105,7 +105,7 @@ test "scores lists the ten best, and the reader's own credits even if they're no
 }
 
 test "news and refusals name what they're about" {
-  base = Umbrella { ..umbrella.on_the_mast(), number: 4, builder: "bo", strength: 200 }
+  base = Umbrella { ..umbrella.on_the_mast(), number: 4, builder: "bo", bare_strength: 200 }
   expect notice(:snapped(Snap { base, load: 201, fallen: [base] })).text
     == "Crack! Umbrella 4 (bo's) snaps off, at load 201/200."
   expect notice(:weather_changed(weather.Weather())).text == "Now it's a shower with no wind."

@@ -10,6 +10,8 @@ pub table Model | radius: Int | drops_to_open: Int | weight: Int | rib_strength:
 }
 
 const mast_strength = 1100
+const brace_strength = 300
+pub const brace_weight = 10
 
 // The drops on each half of a canopy.
 pub data Water { left: Size = 0, right: Size = 0 }
@@ -30,9 +32,10 @@ pub data Umbrella {
   // another's joint just when its path begins with the other's.
   path: List<Side>,
 
-  joint: Point,    // where its stem is fixed
-  strength: Int,   // of that joint
-  canopy: Canopy,  // While it's folded, this space is kept for it.
+  joint: Point,             // where its stem is fixed
+  bare_strength: Int,       // of that joint without its braces, after any rust
+  braces: List<Text> = [],  // the owner of each brace on that joint
+  canopy: Canopy,           // While it's folded, this space is kept for it.
   is_open: Bool = false,
   water: Water = Water {},
 }
@@ -46,7 +49,7 @@ pub fn on_the_mast() -> Umbrella {
     model: :giant,
     path: [],
     joint: Point { x, y: 0 },
-    strength: mast_strength,
+    bare_strength: mast_strength,
     canopy: Canopy { hub: Point { x, y: 9 }, radius: Model.giant.radius, tilt: none },
     is_open: true,
   }
@@ -66,7 +69,7 @@ pub fn Umbrella.sprout(self, plan: Plan, number: Int, builder: Str) -> Umbrella 
     model: plan.model,
     path,
     joint,
-    strength: @model.rib_strength,
+    bare_strength: @model.rib_strength,
     canopy: plan.pose.canopy(joint, plan.side, plan.model.radius),
   }
 }
@@ -77,6 +80,9 @@ pub fn Umbrella.hangs_from(self, base: Umbrella) -> Bool {
 }
 
 pub fn Umbrella.drops(self) -> Int { @water.left + @water.right }
+
+// The strength of its joint.
+pub fn Umbrella.strength(self) -> Int { @bare_strength + brace_strength * @braces.size }
 
 // Where it sits while it's folded. That's in its rib tip's spout, so it gets the runoff too.
 pub fn Umbrella.perch(self) -> Point {
