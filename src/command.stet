@@ -4,16 +4,21 @@ import ./umbrella { Model, Plan }
 
 pub const max_name_size = 16
 
-pub type Command = look | watch | add(Plan) | joints | scores | who | help | quit
-pub type ParseError = unknown_command | bad_plan
+pub type Command = look | watch | add(Plan) | brace(Int) | joints | scores | who | help | quit
 
-pub const add_usage = "add NUMBER left|right [up|out|down] [small|medium|large]"
+// A malformed command comes with the form that it should have.
+pub type ParseError = unknown_command | malformed(Text)
+
+const add_usage = "add NUMBER left|right [up|out|down] [small|medium|large]"
+const brace_usage = "brace NUMBER"
 
 pub const help = """
   look     draw the square
   watch    keep drawing it, until you press Enter
   {add_usage}
            fix a folded umbrella to a rib tip, as in: add 1 left down large
+  {brace_usage}
+           put one of your braces on the joint that holds any umbrella
   joints   the load on each joint
   scores   who has kept the most pedestrians dry
   who      who is in the square
@@ -24,6 +29,10 @@ pub const help = """
   points up sheds to both sides. One that leans out, or hangs down, sheds outward.
   A free rib tip is o, and a taken one is +. Weight that's off to one side of a
   joint strains it most, and water and wind add to that. Joints slowly rust.
+
+  You have four braces, and a joint takes three. Each adds 300 to its strength and
+  weighs 10. A braced joint (&) doesn't rust. Your braces stay on when you leave,
+  and come back to you when their umbrella falls.
 
   Pedestrians walk between doors (H). One drop turns a dry one (@) wet (x). If
   one arrives dry, you get a credit if you sheltered them at a step where the
@@ -47,7 +56,8 @@ pub fn parse(line: [u8]) -> Command fails ParseError {
   match words {
     ["look"] => :look
     ["watch"] => :watch
-    ["add", ..] => :add(parse_plan(words[1..]) else fail ParseError.bad_plan)
+    ["add", ..] => :add(parse_plan(words[1..]) else fail ParseError.malformed(add_usage))
+    ["brace", ..] => :brace(parse_number(words[1..]) else fail ParseError.malformed(brace_usage))
     ["joints"] => :joints
     ["scores"] => :scores
     ["who"] => :who
@@ -55,6 +65,11 @@ pub fn parse(line: [u8]) -> Command fails ParseError {
     ["quit"] => :quit
     else => fail ParseError.unknown_command
   }
+}
+
+fn parse_number(words: [Str]) -> Int? {
+  [word] = words else return none
+  word.to_int()
 }
 
 // The pose and the model can come in either order, or be left out.
@@ -81,6 +96,13 @@ expect parse(each("add 12 right down small", "Add 12 Right small  down"))
 
 test "a plan with a word missing, unknown or repeated is refused" {
   words = each("", "1", "left 1", "1 up", "1 left up down", "1 left small small", "1 left wide")
-  expect parse("add {words}") fails :bad_plan
-  expect parse("add 99999999999999999999 left") fails :bad_plan
+  expect parse("add {words}") fails :malformed(add_usage)
+  expect parse("add 99999999999999999999 left") fails :malformed(add_usage)
+}
+
+expect parse(" Brace  12 ") == :brace(12)
+
+test "anything but one number after brace is refused" {
+  words = each("", "two", "1 2", "1 left", "1.5", "99999999999999999999")
+  expect parse("brace {words}") fails :malformed("brace NUMBER")
 }

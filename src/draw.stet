@@ -47,6 +47,7 @@ pub fn picture(square: Square, pedestrians: [Pedestrian], wind: Wind) -> Text {
 
   for each in umbrellas {
     if each.builder is not none { picture.put(each.joint, '+') }
+    if not each.braces.is_empty() { picture.put(each.joint, '&') }
     if not each.is_open { picture.put(each.perch(), '!') }
   }
 

@@ -84,3 +84,18 @@ test "a wreck is drawn upside down as it falls, with nothing left standing" {
   expect drawn.lines()[14] == " ".repeat(30) + `\________Y________/`
   expect not drawn.contains("#") and not drawn.contains("|")
 }
+
+test "a braced joint is one mark, and the mast's is at its foot, behind any pedestrian" {
+  var square = square.new()
+  _ = square.add(Plan { parent: 1, side: :left, pose: :down, model: :large }, "ann")
+  _ = square.rain(List.filled(each(0, 16), 29), 0)
+  for _ in 0..60 { _ = square.rain([], 0) }
+
+  before = picture(square, [], 0)
+  square.brace(2, "bo")
+  expect picture(square, [], 0) == before.replace("+^", "&^") and before.count("+^") == 1
+
+  square.brace(1, "bo")
+  expect picture(square, [], 0).lines()[20] == " ".repeat(39) + "&"
+  expect picture(square, [Pedestrian("a poet", 39, 43)], 0).lines()[20] == " ".repeat(39) + "I"
+}

@@ -173,7 +173,7 @@ test "help names every command" with scenarios {
   with_server(() => {
     join("ann")
     help = send("ann", "help\n")
-    for word in ["look", "watch", "add", "joints", "scores", "who", "help", "quit"] {
+    for word in ["look", "watch", "add", "brace", "joints", "scores", "who", "help", "quit"] {
       expect help.lines().any(line => line.starts_with("{word} "))
     }
   })
@@ -402,5 +402,80 @@ test "a shutdown doesn't wait for an idle player" with scenarios {
     elapsed_ms = checkpoint().at - since.at
     expect elapsed_ms < 1000
     expect receive("ann") == "The square is closing.\n"
+  })
+}
+
+// Plays from this game, with the clock stopped.
+fn with_still_game(start: game.Game, scenario: fn()) {
+  scenarios.run(() => serve(start, talk.options), scenario)
+}
+
+// Sends a line, and returns what arrives on one line, with " | " between lines, and
+// single spaces within them.
+fn ask(name: Str, line: Str) -> Text {
+  send(name, "{line}\n").lines().map(each => each.words().list().join(" ")).join(" | ")
+}
+
+// Returns each joint's load and strength, as `joints` shows them.
+fn figures(name: Str) -> List<Text> {
+  ask(name, "joints").split_text(" load ").list()[1..].map(rest => copy rest.cut(' ').0)
+}
+
+// Joins, and reads the news of the others who do.
+fn gather(names: [Str]) {
+  for name in names { join(name) }
+  for name in names { _ = ask(name, "who") }
+}
+
+// Returns the news that's waiting. With the clock stopped, it takes a line to have it sent.
+fn news(name: Str) -> Text { ask(name, "") }
+
+test "anyone may brace a folded umbrella, which joints and look then show" with scenarios {
+  with_still_game(game.new(1), () => {
+    gather(["ann", "bo"])
+    _ = ask("ann", "add 1 left down large")
+    expect figures("ann") == ["262/1100", "50/700"]
+
+    _ = news("bo")
+    expect ask("bo", "brace 2") == "Braced umbrella 2. Braces in hand: 3."
+    expect news("ann") == "* bo braces umbrella 2."
+    expect figures("ann") == ["295/1100", "60/1000"]
+    expect ask("ann", "look").contains("!&^^^^^^^^^^^^^^^^^o")
+  })
+}
+
+test "a player is told why a brace is refused, and nobody else hears of it" with scenarios {
+  with_still_game(game.new(1), () => {
+    gather(["ann", "bo"])
+    _ = ask("ann", "add 1 left down large")
+    _ = ask("bo", "brace 2")
+    _ = news("ann")
+    for (line, reply) in [
+      ("brace 2", "Braced umbrella 2. Braces in hand: 3."),
+      ("brace 2", "Braced umbrella 2. Braces in hand: 2."),
+      ("brace 2", "That joint has three braces already."),
+      ("brace 1", "Braced umbrella 1. Braces in hand: 1."),
+      ("brace 1", "Braced umbrella 1. Braces in hand: 0."),
+      ("brace 2", "You have no brace in hand."),
+      ("brace 3", "There's no umbrella 3."),
+      ("brace", "Try: brace NUMBER"),
+      ("brace two", "Try: brace NUMBER"),
+      ("brace 1 2", "Try: brace NUMBER"),
+    ] {
+      expect ask("ann", line) == reply
+      expect news("bo")
+        == if reply.starts_with("Braced") { "* ann braces umbrella {line[6..]}." } else { "" }
+    }
+  })
+}
+
+test "of players who brace one joint at once, three do" with scenarios {
+  with_still_game(game.new(1), () => {
+    names = ["ann", "bo", "cy", "di", "ed"]
+    gather(names)
+    replies = simulate(only: [], () => tasks.map(names, name => ask(name, "brace 1")))
+    expect replies.count(reply => reply.contains("Braced umbrella 1. Braces in hand: 3.")) == 3
+    expect replies.count(reply => reply.contains("That joint has three braces already.")) == 2
+    expect figures("ann") == ["130/2000"]
   })
 }

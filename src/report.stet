@@ -1,5 +1,5 @@
 // What the server says about the game.
-import ./contraption { Refusal, Snap, water_on }
+import ./contraption { BraceRefusal, Refusal, Snap, water_on }
 import ./credits { Credits }
 import ./draw
 import ./game { Event, Game }
@@ -59,7 +59,7 @@ pub fn addition(builder: Str, number: Int, plan: Plan) -> Text {
 
 pub fn refusal(reason: Refusal, plan: Plan) -> Text {
   match reason {
-    :no_such_umbrella => "There's no umbrella {plan.parent}.\n"
+    :no_such_umbrella => no_such_umbrella(plan.parent)
     :not_for_players => "Only the town has a {plan.model.name} umbrella.\n"
     :still_folded => "Umbrella {plan.parent} is still folded.\n"
     :tip_taken(number) => "That rib tip already holds umbrella {number}.\n"
@@ -68,6 +68,18 @@ pub fn refusal(reason: Refusal, plan: Plan) -> Text {
     :perch_taken(number) => "Umbrella {number} is folded in that gap. Try again once it's open.\n"
   }
 }
+
+pub fn brace_refusal(reason: BraceRefusal, number: Int) -> Text {
+  match reason {
+    :no_such_umbrella => no_such_umbrella(number)
+    :none_in_hand => "You have no brace in hand.\n"
+    :joint_full => "That joint has three braces already.\n"
+  }
+}
+
+fn no_such_umbrella(number: Int) -> Text { "There's no umbrella {number}.\n" }
+
+pub fn braces_in_hand(count: Int) -> Text { "Braces in hand: {count}.\n" }
 
 // Lists the joints as a tree, in which each umbrella is indented under the one that holds it.
 pub fn joints(game: Game) -> Text {

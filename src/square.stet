@@ -1,5 +1,5 @@
 // The contraption and the rain that falls around it. This module accounts for every drop.
-import ./contraption { Contraption, Refusal, Snap, was_too_much, water_on }
+import ./contraption { BraceRefusal, Contraption, Refusal, Snap, was_too_much, water_on }
 import ./load { is_beyond, is_overloaded }
 import ./shape { Point, Wind, falls_to }
 import ./umbrella { Plan, Umbrella, held_water_at, is_in_the_way, sheds_at }
@@ -32,6 +32,10 @@ pub fn new() -> Square {
 
 pub fn Square.add(edit self, plan: Plan, builder: Str) -> Int fails Refusal {
   @contraption.add(plan, builder)
+}
+
+pub fn Square.brace(edit self, number: Int, owner: Str) fails BraceRefusal {
+  @contraption.brace(number, owner)
 }
 
 pub fn Square.rust(edit self) { @contraption.rust() }

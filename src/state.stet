@@ -2,11 +2,11 @@
 // state stays as it was and the other connections carry on.
 import shared_state { SharedState, Table, Tx, Visitor }
 import tasks
-import ./contraption { Refusal }
+import ./contraption { BraceRefusal, Refusal }
 import ./game { Game }
 import ./news { News, Notice }
 import ./report
-import ./umbrella { Plan }
+import ./umbrella { Plan, Umbrella }
 
 // Credits are never forgotten, so once this many names have some, no new name is let in.
 const max_builders = 10_000
@@ -30,9 +30,17 @@ pub type State {
     every name: Text { @game.credits.of(name) >= (old @game.credits).of(name) }
   }
 
-  // Nothing that a player does moves, changes or replaces an umbrella that's already up.
-  claim every method except [tick] {
+  // Nothing that a player does moves, changes or replaces an umbrella that's already up, apart from
+  // the braces on its joint.
+  claim every method except [tick, brace] {
     (old @game.square.contraption.umbrellas).is_prefix_of(@game.square.contraption.umbrellas)
+  }
+
+  claim every method except [tick] {
+    every i, was in old @game.square.contraption.umbrellas {
+      @game.square.contraption.umbrellas.get(i) is some(now)
+        and now == Umbrella { ..was, braces: now.braces }
+    }
   }
 
 fn State.visit_tables(edit self, edit visitor: Visitor) {
@@ -57,6 +65,13 @@ pub fn State.add(edit self, plan: Plan, builder: Str) -> Int fails Refusal {
   @news.post(Notice { audience: :all_but(builder), text: report.addition(builder, number, plan) })
 
   number
+}
+
+// Returns how many braces the owner has left in hand.
+pub fn State.brace(edit self, number: Int, owner: Str) -> Int fails BraceRefusal {
+  @game.edit_value(game => game.brace(number, owner))
+  @news.post(Notice { audience: :all_but(owner), text: "{owner} braces umbrella {number}." })
+  @game.square.contraption.braces_in_hand(owner)
 }
 
 pub type JoinError = name_in_use | too_many_builders

@@ -64,7 +64,7 @@ pub fn handle_connection(edit connection: listener.Connection) {
     request = command.parse(line) catch e {
       connection.send(match e {
         :unknown_command => "I don't follow. Type help for the commands.\n"
-        :bad_plan => "Try: {command.add_usage}\n"
+        :malformed(usage) => "Try: {usage}\n"
       })
 
       continue
@@ -83,6 +83,7 @@ fn Player.answer(edit self, request: Command) -> Text {
       "Press Enter to stop watching.\n"
     }
     :add(plan) => add(plan, @name)
+    :brace(number) => brace(number, @name)
     :joints => shared_state.read(Shared, state => report.joints(state.game.value))
     :scores => shared_state.read(Shared, state => report.scores(state.game.credits, @name))
     :who => shared_state.read(Shared, state => report.who(state.player_names()))
@@ -97,6 +98,14 @@ fn add(plan: Plan, name: Str) -> Text {
   }
 
   "Umbrella {number} is yours. It needs {plan.model.drops_to_open} drops to open.\n"
+}
+
+fn brace(number: Int, name: Str) -> Text {
+  in_hand = shared_state.change(Shared, (state, _) => state.brace(number, name)) catch reason {
+    return report.brace_refusal(reason, number)
+  }
+
+  "Braced umbrella {number}. {report.braces_in_hand(in_hand)}"
 }
 
 // A line that isn't a name ends the connection, since the client may speak some other protocol.
