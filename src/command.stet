@@ -4,13 +4,24 @@ import ./umbrella { Model, Plan }
 
 pub const max_name_size = 16
 
-pub type Command = look | watch | add(Plan) | brace(Int) | joints | scores | who | help | quit
+pub type Command =
+  | look
+  | watch
+  | add(Plan)
+  | brace(Int)
+  | unbrace(Int)
+  | joints
+  | scores
+  | who
+  | help
+  | quit
 
 // A malformed command comes with the form that it should have.
 pub type ParseError = unknown_command | malformed(Text)
 
 const add_usage = "add NUMBER left|right [up|out|down] [small|medium|large]"
 const brace_usage = "brace NUMBER"
+const unbrace_usage = "unbrace NUMBER"
 
 pub const help = """
   look     draw the square
@@ -19,6 +30,8 @@ pub const help = """
            fix a folded umbrella to a rib tip, as in: add 1 left down large
   {brace_usage}
            put one of your braces on the joint that holds any umbrella
+  {unbrace_usage}
+           take one of your own back, unless a joint would snap without it
   joints   the load on each joint
   scores   who has kept the most pedestrians dry
   who      who is in the square
@@ -58,6 +71,8 @@ pub fn parse(line: [u8]) -> Command fails ParseError {
     ["watch"] => :watch
     ["add", ..] => :add(parse_plan(words[1..]) else fail ParseError.malformed(add_usage))
     ["brace", ..] => :brace(parse_number(words[1..]) else fail ParseError.malformed(brace_usage))
+    ["unbrace", ..] =>
+      :unbrace(parse_number(words[1..]) else fail ParseError.malformed(unbrace_usage))
     ["joints"] => :joints
     ["scores"] => :scores
     ["who"] => :who
@@ -101,8 +116,10 @@ test "a plan with a word missing, unknown or repeated is refused" {
 }
 
 expect parse(" Brace  12 ") == :brace(12)
+expect parse("unbrace 3") == :unbrace(3)
 
-test "anything but one number after brace is refused" {
+test "anything but one number after brace or unbrace is refused" {
   words = each("", "two", "1 2", "1 left", "1.5", "99999999999999999999")
   expect parse("brace {words}") fails :malformed("brace NUMBER")
+  expect parse("unbrace {words}") fails :malformed("unbrace NUMBER")
 }

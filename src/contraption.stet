@@ -52,7 +52,7 @@ pub type Contraption { pub readonly umbrellas: List<Umbrella> = [] }
     every i, was in old @umbrellas { @umbrellas[i].bare_strength == was.bare_strength }
   }
 
-  claim every method except [snap, brace] {
+  claim every method except [snap, brace, unbrace] {
     every i, was in old @umbrellas { @umbrellas[i].braces == was.braces }
   }
 
@@ -266,6 +266,33 @@ pub fn Contraption.brace(edit self, number: Int, owner: Str) fails BraceRefusal 
   @umbrellas[at].braces.push(owner)
 }
 
+// A joint that couldn't bear its load, by the number of the umbrella that it holds.
+pub data Overload { number: Int, load: Int, strength: Int }
+
+pub type UnbraceRefusal = no_such_umbrella | none_there | would_snap(Overload)
+
+// Takes one of the owner's braces off the joint that holds an umbrella.
+pub fn Contraption.unbrace(edit self, number: Int, owner: Str, wind: Wind) fails UnbraceRefusal {
+  at = @umbrellas.find_where(each => each.number == number)
+    else fail UnbraceRefusal.no_such_umbrella
+  own = @umbrellas[at].braces.find_where(name => name == owner) else fail UnbraceRefusal.none_there
+
+  var after = copy @umbrellas
+  after[at].braces.remove(own)
+
+  // The joints that carry it count too, since the brace may be their counterweight.
+  if after.last_where(each => after[at].hangs_from(each) and load.is_too_much(after, each, wind))
+      is some(outermost) {
+    fail UnbraceRefusal.would_snap(Overload {
+      number: outermost.number,
+      load: load.on_joint(after, outermost, wind).total(),
+      strength: outermost.strength(),
+    })
+  }
+
+  @umbrellas = after
+}
+
 pub type Landing = missed | held | opened(Umbrella)
 
 // Gives a drop to the umbrella that's in its cell, if there is one.
@@ -360,9 +387,7 @@ pub fn Contraption.snap(edit self, wind: Wind) -> Snap? {
 
   // An umbrella comes after the one that holds it, so an outer joint goes first. That may be
   // enough to save the joints below it.
-  base = copy try @umbrellas.last_where(
-    each => load.on_joint(@umbrellas, each, wind).total() > each.strength()
-  )
+  base = copy try @umbrellas.last_where(each => load.is_too_much(@umbrellas, each, wind))
   total = load.on_joint(@umbrellas, base, wind).total()
   fallen = @umbrellas.filter(each => each.hangs_from(base))
   proof load.branch_is_whole_load(@umbrellas, base, wind)

@@ -227,3 +227,82 @@ test "a brace isn't refused for its weight, though that snaps the joint below" {
   contraption.brace(3, "bo")
   expect contraption.snap(0) is some(snap) and snap.base.number == 2
 }
+
+test "an owner takes back one brace at a time, and only their own" {
+  var contraption = planted()
+  for name in ["ann", "bo", "ann"] { contraption.brace(1, name) }
+  expect contraption.unbrace(2, "ann", 0) fails :no_such_umbrella
+  expect contraption.unbrace(1, "cy", 0) fails :none_there
+
+  for in_hand in [3, 4] {
+    contraption.unbrace(1, "ann", 0)
+    expect contraption.braces_in_hand("ann") == in_hand
+  }
+
+  expect contraption.unbrace(1, "ann", 0) fails :none_there
+  expect contraption.umbrellas[0].braces == ["bo"] and contraption.strengths() == [1400]
+}
+
+test "a brace comes off if the load would equal the strength, and not in a wind that adds to it" {
+  var contraption = planted()
+  contraption.brace(1, "ann")
+  contraption.umbrellas[0].water.left = 1000
+  before = copy contraption
+  expect contraption.unbrace(1, "ann", each(-1, 1)) fails :would_snap(Overload {
+    number: 1,
+    load: 1120,
+    strength: 1100,
+  })
+
+  expect contraption == before
+
+  contraption.unbrace(1, "ann", 0)
+  expect contraption.snap(0) is none
+}
+
+test "a brace stays on if it's the counterweight that saves a joint below" {
+  var contraption = planted()
+  _ = contraption.grow(1, :left, :up, :small)
+  _ = contraption.grow(1, :right, :up, :large)
+  contraption.brace(2, "bo")
+  contraption.umbrellas[0].bare_strength = 230
+  expect contraption.load_on(0, 0).total() == 225
+  expect contraption.unbrace(2, "bo", 0) fails :would_snap(Overload {
+    number: 1,
+    load: 237,
+    strength: 230,
+  })
+}
+
+test "the outermost joint that would snap is named, of those that carry the brace" {
+  var contraption = planted()
+  _ = contraption.grow(1, :left, :up, :small)
+  _ = contraption.grow(2, :left, :up, :small)
+  _ = contraption.grow(3, :left, :up, :small)
+  _ = contraption.grow(1, :right, :up, :small)
+  contraption.brace(3, "bo")
+  for edit each in contraption.umbrellas { each.bare_strength = 5 }
+
+  for (at, number, load) in [(2, 3, 55), (1, 2, 105), (0, 1, 315)] {
+    expect contraption.unbrace(3, "bo", 0) fails :would_snap(Overload { number, load, strength: 5 })
+    contraption.umbrellas[at].bare_strength = load
+  }
+
+  // Umbrellas 4 and 5 are still overloaded, but they don't carry it.
+  contraption.unbrace(3, "bo", 0)
+}
+
+// Ann's large umbrellas, all open and dry, each on the left tip of the last.
+pub fn leftward_chain(poses: [Pose]) -> Contraption {
+  var contraption = planted()
+  for at, pose in poses { _ = contraption.grow(at + 1, :left, pose, :large) }
+  contraption
+}
+
+// Joint 2 has rusted to 300, and only Ann's brace holds it up. Joint 3 has two of Bo's.
+pub fn rusty_branch() -> Contraption {
+  var contraption = leftward_chain([:down, :down])
+  contraption.umbrellas[1].bare_strength = 300
+  for (number, owner) in [(2, "ann"), (3, "bo"), (3, "bo")] { contraption.brace(number, owner) }
+  contraption
+}

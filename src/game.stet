@@ -1,7 +1,7 @@
 // The whole game, as one value that moves on a tick at a time. The same seed and the same plans
 // give the same game.
 import random { Rng }
-import ./contraption { BraceRefusal, Refusal, Snap, was_too_much }
+import ./contraption { BraceRefusal, Refusal, Snap, UnbraceRefusal, was_too_much }
 import ./credits { Credits }
 import ./crowd { Crowd, Pedestrian, arrives_owing, has_stepped, is_setting_out, next_column, owes }
 import ./load { is_beyond, is_overloaded }
@@ -49,6 +49,10 @@ pub fn Game.add(edit self, plan: Plan, builder: Str) -> Int fails Refusal {
 
 pub fn Game.brace(edit self, number: Int, owner: Str) fails BraceRefusal {
   @square.brace(number, owner)
+}
+
+pub fn Game.unbrace(edit self, number: Int, owner: Str) fails UnbraceRefusal {
+  @square.unbrace(number, owner, @weather.wind)
 }
 
 pub fn Game.tick(edit self) -> List<Event> {

@@ -1,4 +1,4 @@
-import ./helpers { add_anything }
+import ./helpers { add_anything, game_in }
 import ./load
 
 // A new game in which this many names have a credit each. They're builder0, builder1 and so on.
@@ -9,6 +9,11 @@ pub fn with_credited_names(count: Int) -> Game {
   pedestrian.walk([], canopies, 0)
   expect game.credits.award(pedestrian) and game.credits.builder_count() == count
   game
+}
+
+// A new game with these umbrellas, which have to be dry.
+pub fn around(take contraption: contraption.Contraption) -> Game {
+  Game { ..new(1), square: square.around(contraption) }
 }
 
 test "no weather brings down the town's umbrella by itself" {
@@ -127,4 +132,36 @@ test "rust frees every rib tip in the end, and spares the mast" {
 
   expect snaps is [snap] and snap.base.number == 2 and snap.load > snap.base.strength()
   expect game.square.contraption.umbrellas.map(each => each.strength()) == [1100]
+}
+
+// Lets some ticks pass, and returns the strength of joint 2.
+fn Game.strength_after(edit self, ticks: Int) -> Int {
+  for _ in 0..ticks { _ = @tick() }
+  @square.contraption.umbrellas[1].strength()
+}
+
+test "earlier rust stays under a brace, and rusting resumes once the last is off" {
+  var game = new(1)
+  _ = game.add(Plan { parent: 1, side: :left, pose: :up, model: :small }, "ann")
+  expect game.strength_after(100) == 690
+
+  game.brace(2, "ann")
+  expect game.strength_after(0) == 990 and game.strength_after(100) == 990
+
+  game.brace(2, "bo")
+  game.unbrace(2, "ann")
+  expect game.strength_after(100) == 990
+
+  game.unbrace(2, "bo")
+  expect game.strength_after(0) == 690 and game.strength_after(10) == 689
+}
+
+test "unbrace goes by the wind that's blowing" {
+  (wind, load) = each((-2, 423), (0, 455), (2, 486))
+  var game = Game { ..around(contraption.rusty_branch()), weather: game_in(wind).weather }
+  expect game.unbrace(2, "ann") fails :would_snap(contraption.Overload {
+    number: 2,
+    load,
+    strength: 300,
+  })
 }

@@ -37,6 +37,11 @@ pub fn on_joint(umbrellas: [Umbrella], base: Umbrella, wind: Wind) -> Load {
   Load { weight, twist }
 }
 
+// Whether the joint that holds `base` has more load than it can bear.
+pub fn is_too_much(umbrellas: [Umbrella], base: Umbrella, wind: Wind) -> Bool {
+  on_joint(umbrellas, base, wind).total() > base.strength()
+}
+
 // What follows says the same for claims, apart from the code, so that one slip can't change both.
 
 pub spec fn is_beyond(each: Umbrella, base: Umbrella) -> Bool { base.path.is_prefix_of(each.path) }

@@ -1,6 +1,7 @@
 // These tests run the real main on a simulated network and clock.
 import tasks
 import server/scenarios { checkpoint, close, send_sigterm, wait, write_bytes }
+import ./contraption
 import ./game
 
 fn with_server(scenario: fn()) {
@@ -173,7 +174,9 @@ test "help names every command" with scenarios {
   with_server(() => {
     join("ann")
     help = send("ann", "help\n")
-    for word in ["look", "watch", "add", "brace", "joints", "scores", "who", "help", "quit"] {
+    for word in [
+      "look", "watch", "add", "brace", "unbrace", "joints", "scores", "who", "help", "quit",
+    ] {
       expect help.lines().any(line => line.starts_with("{word} "))
     }
   })
@@ -477,5 +480,46 @@ test "of players who brace one joint at once, three do" with scenarios {
     expect replies.count(reply => reply.contains("Braced umbrella 1. Braces in hand: 3.")) == 3
     expect replies.count(reply => reply.contains("That joint has three braces already.")) == 2
     expect figures("ann") == ["130/2000"]
+  })
+}
+
+test "a brace stays on when its owner leaves, and only they can take it back" with scenarios {
+  with_still_game(game.new(1), () => {
+    join("ann")
+    _ = ask("ann", "brace 1")
+    _ = ask("ann", "quit")
+    close("ann")
+    gather(["ann", "bo"])
+
+    expect ask("bo", "unbrace 1") == "You have no brace there."
+    expect ask("ann", "unbrace 2") == "There's no umbrella 2."
+    expect ask("ann", "unbrace") == "Try: unbrace NUMBER"
+    expect figures("bo") == ["110/1400"]
+
+    expect ask("ann", "unbrace 1") == "Unbraced umbrella 1. Braces in hand: 4."
+    expect news("bo") == "* ann unbraces umbrella 1."
+    expect figures("bo") == ["100/1100"] and not ask("bo", "look").contains("&")
+  })
+}
+
+test "a brace that's holding a joint up stays on" with scenarios {
+  with_still_game(game.around(contraption.rusty_branch()), () => {
+    gather(["ann", "bo"])
+    expect figures("ann") == ["857/1100", "465/600", "132/1000"]
+    expect ask("ann", "unbrace 2") == "Umbrella 2 would snap off, at load 455/300."
+    expect figures("ann") == ["857/1100", "465/600", "132/1000"]
+    expect news("bo") == ""
+  })
+}
+
+test "of two owners who unbrace at once, one is refused if the joint needs a brace" with scenarios {
+  var branch = contraption.rusty_branch()
+  branch.brace(2, "bo")
+  with_still_game(game.around(branch), () => {
+    names = ["ann", "bo"]
+    gather(names)
+    replies = simulate(only: [], () => tasks.map(names, name => ask(name, "unbrace 2")))
+    expect replies.count(reply => reply.contains("Unbraced umbrella 2.")) == 1
+    expect replies.count(reply => reply.contains("would snap off, at load 455/300.")) == 1
   })
 }

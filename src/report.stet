@@ -1,5 +1,5 @@
 // What the server says about the game.
-import ./contraption { BraceRefusal, Refusal, Snap, water_on }
+import ./contraption { BraceRefusal, Refusal, Snap, UnbraceRefusal, water_on }
 import ./credits { Credits }
 import ./draw
 import ./game { Event, Game }
@@ -74,6 +74,15 @@ pub fn brace_refusal(reason: BraceRefusal, number: Int) -> Text {
     :no_such_umbrella => no_such_umbrella(number)
     :none_in_hand => "You have no brace in hand.\n"
     :joint_full => "That joint has three braces already.\n"
+  }
+}
+
+pub fn unbrace_refusal(reason: UnbraceRefusal, number: Int) -> Text {
+  match reason {
+    :no_such_umbrella => no_such_umbrella(number)
+    :none_there => "You have no brace there.\n"
+    :would_snap(joint) =>
+      "Umbrella {joint.number} would snap off, at load {joint.load}/{joint.strength}.\n"
   }
 }
 

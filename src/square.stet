@@ -1,5 +1,7 @@
 // The contraption and the rain that falls around it. This module accounts for every drop.
-import ./contraption { BraceRefusal, Contraption, Refusal, Snap, was_too_much, water_on }
+import ./contraption {
+  BraceRefusal, Contraption, Refusal, Snap, UnbraceRefusal, was_too_much, water_on,
+}
 import ./load { is_beyond, is_overloaded }
 import ./shape { Point, Wind, falls_to }
 import ./umbrella { Plan, Umbrella, held_water_at, is_in_the_way, sheds_at }
@@ -36,6 +38,10 @@ pub fn Square.add(edit self, plan: Plan, builder: Str) -> Int fails Refusal {
 
 pub fn Square.brace(edit self, number: Int, owner: Str) fails BraceRefusal {
   @contraption.brace(number, owner)
+}
+
+pub fn Square.unbrace(edit self, number: Int, owner: Str, wind: Wind) fails UnbraceRefusal {
+  @contraption.unbrace(number, owner, wind)
 }
 
 pub fn Square.rust(edit self) { @contraption.rust() }

@@ -1,6 +1,8 @@
 import ./shape { Side }
 import ./umbrella { Model }
 
+pub fn around(take contraption: Contraption) -> Square { Square { contraption } }
+
 // Lets one drop fall from the top of a column, and returns the column where it reaches the ground.
 fn Square.follow_drop(edit self, column: Int, wind: Wind) -> Int {
   _ = @rain([column], wind)

@@ -2,7 +2,7 @@
 // state stays as it was and the other connections carry on.
 import shared_state { SharedState, Table, Tx, Visitor }
 import tasks
-import ./contraption { BraceRefusal, Refusal }
+import ./contraption { BraceRefusal, Refusal, UnbraceRefusal }
 import ./game { Game }
 import ./news { News, Notice }
 import ./report
@@ -32,7 +32,7 @@ pub type State {
 
   // Nothing that a player does moves, changes or replaces an umbrella that's already up, apart from
   // the braces on its joint.
-  claim every method except [tick, brace] {
+  claim every method except [tick, brace, unbrace] {
     (old @game.square.contraption.umbrellas).is_prefix_of(@game.square.contraption.umbrellas)
   }
 
@@ -71,6 +71,13 @@ pub fn State.add(edit self, plan: Plan, builder: Str) -> Int fails Refusal {
 pub fn State.brace(edit self, number: Int, owner: Str) -> Int fails BraceRefusal {
   @game.edit_value(game => game.brace(number, owner))
   @news.post(Notice { audience: :all_but(owner), text: "{owner} braces umbrella {number}." })
+  @game.square.contraption.braces_in_hand(owner)
+}
+
+// Returns how many braces the owner now has in hand.
+pub fn State.unbrace(edit self, number: Int, owner: Str) -> Int fails UnbraceRefusal {
+  @game.edit_value(game => game.unbrace(number, owner))
+  @news.post(Notice { audience: :all_but(owner), text: "{owner} unbraces umbrella {number}." })
   @game.square.contraption.braces_in_hand(owner)
 }
 

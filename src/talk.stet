@@ -84,6 +84,7 @@ fn Player.answer(edit self, request: Command) -> Text {
     }
     :add(plan) => add(plan, @name)
     :brace(number) => brace(number, @name)
+    :unbrace(number) => unbrace(number, @name)
     :joints => shared_state.read(Shared, state => report.joints(state.game.value))
     :scores => shared_state.read(Shared, state => report.scores(state.game.credits, @name))
     :who => shared_state.read(Shared, state => report.who(state.player_names()))
@@ -106,6 +107,14 @@ fn brace(number: Int, name: Str) -> Text {
   }
 
   "Braced umbrella {number}. {report.braces_in_hand(in_hand)}"
+}
+
+fn unbrace(number: Int, name: Str) -> Text {
+  in_hand = shared_state.change(Shared, (state, _) => state.unbrace(number, name)) catch reason {
+    return report.unbrace_refusal(reason, number)
+  }
+
+  "Unbraced umbrella {number}. {report.braces_in_hand(in_hand)}"
 }
 
 // A line that isn't a name ends the connection, since the client may speak some other protocol.
