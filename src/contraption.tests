@@ -306,3 +306,9 @@ pub fn rusty_branch() -> Contraption {
   for (number, owner) in [(2, "ann"), (3, "bo"), (3, "bo")] { contraption.brace(number, owner) }
   contraption
 }
+
+// Leaves a joint with a strength of 1, braces and all.
+pub fn rust_through(edit contraption: Contraption, number: Int) {
+  edit weak = contraption.umbrellas.first_where(each => each.number == number) else panic("none")
+  weak.bare_strength -= weak.strength() - 1
+}

@@ -48,8 +48,8 @@ fn with_room_for(players: Int, scenario: fn()) {
   scenarios.run(() => serve(game.new(1), options), scenario)
 }
 
-// Talks to players as main does, but with a test's own game and options, and with no clock.
-fn serve(start: game.Game, options: listener.Options) -> u8 {
+// Talks to players as main does, but with a test's own game, options and clock.
+fn serve(start: game.Game, options: listener.Options, tick: Duration? = none) -> u8 {
   with Shared = state.starting_from(start) {
     expect listener.serve(
       "127.0.0.1",
@@ -58,6 +58,7 @@ fn serve(start: game.Game, options: listener.Options) -> u8 {
       _ => {},
       connection => talk.handle_connection(edit connection),
       talk.send_goodbye,
+      background: () => if tick is some(period) { run_clock(period) },
     )
   }
 
@@ -521,5 +522,34 @@ test "of two owners who unbrace at once, one is refused if the joint needs a bra
     replies = simulate(only: [], () => tasks.map(names, name => ask(name, "unbrace 2")))
     expect replies.count(reply => reply.contains("Unbraced umbrella 2.")) == 1
     expect replies.count(reply => reply.contains("would snap off, at load 455/300.")) == 1
+  })
+}
+
+test "when a braced branch falls, its owners get their braces back, present or not" with scenarios {
+  scenarios.run(
+    () => serve(game.around(contraption.rusty_branch()), talk.options, 500ms),
+    () => {
+      gather(["ann", "bo", "cy"])
+      _ = ask("bo", "quit")
+      close("bo")
+      _ = ask("cy", "add 3 left up medium")
+      wait(1s)
+
+      crack = "* Crack! Umbrella 2 (ann's) snaps off, at load 710/600. Down with it: 3, 4."
+      expect news("ann").ends_with("tip of 3. | {crack} | * You get 1 brace back.")
+      expect news("cy") == crack
+
+      expect not ask("bo", "bo").contains("You get")
+      expect ask("bo", "add 1 left").starts_with("Umbrella 2 is yours.")
+      expect figures("bo")[1] == "35/700"
+      expect ask("bo", "brace 1") == "Braced umbrella 1. Braces in hand: 3."
+    },
+  )
+}
+
+test "a bare mast can't be braced" with scenarios {
+  with_still_game(game.around(contraption.Contraption()), () => {
+    join("ann")
+    expect ask("ann", each("brace 1", "unbrace 1")) == "There's no umbrella 1."
   })
 }

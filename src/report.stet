@@ -53,6 +53,19 @@ fn describe_snap(snap: Snap) -> Text {
   "Crack! {describe_umbrella(base)} snaps off, at load {snap.load}/{base.strength()}.{company}"
 }
 
+// Returns a notice for each owner of the braces that fell.
+pub fn returned_braces(snap: Snap) -> List<Notice> {
+  var counts = Map<Text, Int>()
+  for each in snap.fallen {
+    for owner in each.braces { counts.increment(owner) }
+  }
+
+  counts.map((owner, count) => Notice {
+    audience: :only(Set.of([copy owner])),
+    text: "You get {count.with_noun("brace", "braces")} back.",
+  })
+}
+
 pub fn addition(builder: Str, number: Int, plan: Plan) -> Text {
   "{builder} fixes umbrella {number} to the {plan.side.name} tip of {plan.parent}."
 }

@@ -53,7 +53,13 @@ pub fn new(seed: Int) -> SharedState<State> {
 }
 
 pub fn State.tick(edit self, edit tx: Tx) {
-  for event in @game.edit_value(game => game.tick()) { @news.post(report.notice(event)) }
+  for event in @game.edit_value(game => game.tick()) {
+    @news.post(report.notice(event))
+    if event is :snapped(snap) {
+      for notice in report.returned_braces(snap) { @news.post(notice) }
+    }
+  }
+
   tx.wake_all(ticked)
 }
 

@@ -1,4 +1,5 @@
 import random
+import ./contraption
 import ./shape { Pose, Side }
 
 pub fn starting_from(take game: Game) -> SharedState<State> {
@@ -32,4 +33,25 @@ test "each event of a tick is in the news, and builders are thanked once for eac
   }
 
   expect busy_ticks > 0 and builders.all(name => thanks[name] > 0)
+}
+
+test "after each crack, an owner is told once of all their braces that fell with it" {
+  var branches = contraption.leftward_chain([:down, :down])
+  _ = branches.add(Plan { parent: 1, side: :right, pose: :up, model: :small }, "cy")
+  for (number, owner) in [(2, "ann"), (3, "bo"), (3, "ann"), (4, "ann"), (1, "cy")] {
+    branches.brace(number, owner)
+  }
+
+  for number in [2, 4] { contraption.rust_through(edit branches, number) }
+  var state = State { game: Frozen.of(game.around(branches)) }, tx = Tx.for_test()
+  state.tick(edit tx)
+
+  first = "* Crack! Umbrella 4 (cy's) snaps off, at load 30/1.\n"
+  second = "* Crack! Umbrella 2 (ann's) snaps off, at load 465/1. Down with it: 3.\n"
+  expect state.news.since(0, "ann")
+    == "{first}* You get 1 brace back.\n{second}* You get 2 braces back.\n"
+  expect state.news.since(0, "bo") == "{first}{second}* You get 1 brace back.\n"
+  expect state.news.since(0, "cy") == "{first}{second}"
+  expect ["ann", "bo", "cy"].map(name => state.game.square.contraption.braces_in_hand(name))
+    == [4, 4, 3]
 }
