@@ -11,6 +11,7 @@ pub type Command =
   | brace(Int)
   | unbrace(Int)
   | joints
+  | forecast
   | scores
   | who
   | help
@@ -33,6 +34,7 @@ pub const help = """
   {unbrace_usage}
            take one of your own back, unless a joint would snap without it
   joints   the load on each joint
+  forecast the load that each joint would carry in a storm
   scores   who has kept the most pedestrians dry
   who      who is in the square
   help     this list
@@ -46,6 +48,9 @@ pub const help = """
   You have four braces, and a joint takes three. Each adds 300 to its strength and
   weighs 10. A braced joint (&) doesn't rust. Your braces stay on when you leave,
   and come back to you when their umbrella falls.
+
+  A forecast has every umbrella open and holding 20 drops, in the gale that's
+  worse for each joint. Real loads can exceed a forecast.
 
   Pedestrians walk between doors (H). One drop turns a dry one (@) wet (x). If
   one arrives dry, you get a credit if you sheltered them at a step where the
@@ -74,6 +79,7 @@ pub fn parse(line: [u8]) -> Command fails ParseError {
     ["unbrace", ..] =>
       :unbrace(parse_number(words[1..]) else fail ParseError.malformed(unbrace_usage))
     ["joints"] => :joints
+    ["forecast"] => :forecast
     ["scores"] => :scores
     ["who"] => :who
     ["help"] => :help

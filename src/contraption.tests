@@ -312,3 +312,14 @@ pub fn rust_through(edit contraption: Contraption, number: Int) {
   edit weak = contraption.umbrellas.first_where(each => each.number == number) else panic("none")
   weak.bare_strength -= weak.strength() - 1
 }
+
+test "a storm load takes the worse gale for each joint, whatever is open or wet now" {
+  var contraption = planted()
+  _ = contraption.grow(1, each(Side.left, Side.right), :down, :large)
+  contraption.umbrellas[1].is_open = each(true, false)
+  contraption.umbrellas[0].water.right = each(0, 50)
+
+  // The gale that's worse for the mast is the better one for a canopy that hangs below its joint.
+  expect contraption.umbrellas.map(each => load.in_a_storm(contraption.umbrellas, each))
+    == [496, 168]
+}

@@ -2,10 +2,13 @@
 // plus a share of the twist, which comes from weight that's off to one side and from the wind. A
 // drop weighs 1.
 import ./shape { Wind }
-import ./umbrella { Umbrella, brace_weight }
+import ./umbrella { Umbrella, Water, brace_weight }
 
 // A weight that's this many columns off to one side strains a joint as much again as it weighs.
 const leverage = 4
+
+// In the storm that a forecast is for, every umbrella is open and holds this many drops.
+const storm_drops = 20
 
 pub data Load {
   weight: Int,
@@ -40,6 +43,14 @@ pub fn on_joint(umbrellas: [Umbrella], base: Umbrella, wind: Wind) -> Load {
 // Whether the joint that holds `base` has more load than it can bear.
 pub fn is_too_much(umbrellas: [Umbrella], base: Umbrella, wind: Wind) -> Bool {
   on_joint(umbrellas, base, wind).total() > base.strength()
+}
+
+// Returns the load that the joint of `base` would carry in a storm, in the gale that's worse for
+// it.
+pub fn in_a_storm(umbrellas: [Umbrella], base: Umbrella) -> Int {
+  soaked =
+    umbrellas.map(each => Umbrella { ..each, is_open: true, water: Water { left: storm_drops } })
+  max(on_joint(soaked, base, -2).total(), on_joint(soaked, base, 2).total())
 }
 
 // What follows says the same for claims, apart from the code, so that one slip can't change both.

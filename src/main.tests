@@ -176,7 +176,8 @@ test "help names every command" with scenarios {
     join("ann")
     help = send("ann", "help\n")
     for word in [
-      "look", "watch", "add", "brace", "unbrace", "joints", "scores", "who", "help", "quit",
+      "look", "watch", "add", "brace", "unbrace", "joints", "forecast", "scores", "who", "help",
+      "quit",
     ] {
       expect help.lines().any(line => line.starts_with("{word} "))
     }
@@ -540,6 +541,7 @@ test "when a braced branch falls, its owners get their braces back, present or n
       expect news("cy") == crack
 
       expect not ask("bo", "bo").contains("You get")
+      expect ask("bo", "forecast") == "1 storm 160/1100 | Braces in hand: 4."
       expect ask("bo", "add 1 left").starts_with("Umbrella 2 is yours.")
       expect figures("bo")[1] == "35/700"
       expect ask("bo", "brace 1") == "Braced umbrella 1. Braces in hand: 3."
@@ -547,9 +549,37 @@ test "when a braced branch falls, its owners get their braces back, present or n
   )
 }
 
-test "a bare mast can't be braced" with scenarios {
+test "a bare mast can't be braced, and has nothing to forecast" with scenarios {
   with_still_game(game.around(contraption.Contraption()), () => {
     join("ann")
     expect ask("ann", each("brace 1", "unbrace 1")) == "There's no umbrella 1."
+    expect ask("ann", "forecast") == "The mast is bare. | Braces in hand: 4."
+  })
+}
+
+test "a forecast names the owner of each brace, and is the same on coming back" with scenarios {
+  with_still_game(game.new(1), () => {
+    gather(["ann", "bo"])
+    expect ask("ann", "forecast") == "1 storm 160/1100 | Braces in hand: 4."
+
+    _ = ask("ann", "add 1 left down large")
+    _ = ask("bo", "brace 2")
+    for number in [2, 2, 1, 1] { _ = ask("ann", "brace {number}") }
+    joints = "1 storm 614/1700 braced by ann, ann | 2 storm 198/1600 braced by ann, ann, bo"
+    expect ask("ann", "forecast") == "{joints} | Braces in hand: 0."
+
+    _ = ask("ann", "quit")
+    close("ann")
+    gather(["ann"])
+    _ = news("bo")
+    expect ask("ann", "forecast") == "{joints} | Braces in hand: 0."
+    expect ask("bo", "forecast") == "{joints} | Braces in hand: 3."
+  })
+}
+
+test "help says that real loads can exceed a forecast" with scenarios {
+  with_server(() => {
+    join("ann")
+    expect send("ann", "help\n").contains("Real loads can exceed a forecast.")
   })
 }

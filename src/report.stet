@@ -1,5 +1,5 @@
 // What the server says about the game.
-import ./contraption { BraceRefusal, Refusal, Snap, UnbraceRefusal, water_on }
+import ./contraption { BraceRefusal, Contraption, Refusal, Snap, UnbraceRefusal, water_on }
 import ./credits { Credits }
 import ./draw
 import ./game { Event, Game }
@@ -8,6 +8,7 @@ import ./news { Notice }
 import ./umbrella { Plan, Umbrella }
 
 const leaders_shown = 10
+const bare_mast = "The mast is bare.\n"
 
 pub fn look(game: Game) -> Text {
   // The last line has the true counts, each under its own name.
@@ -106,10 +107,10 @@ pub fn braces_in_hand(count: Int) -> Text { "Braces in hand: {count}.\n" }
 // Lists the joints as a tree, in which each umbrella is indented under the one that holds it.
 pub fn joints(game: Game) -> Text {
   umbrellas = game.square.contraption.umbrellas
-  if umbrellas.is_empty() { return "The mast is bare.\n" }
+  if umbrellas.is_empty() { return bare_mast }
 
   var text = ""
-  for each in umbrellas.sorted_by(each => each.path.map(side => Int(side))) {
+  for each in in_tree_order(umbrellas) {
     (burden, lean) = describe_load(game, each)
     place = each.path.last()?.name else "mast"
     text.add("{"{" ".repeat(each.path.size)}{each.number} {place}".pad_end(15)} ")
@@ -119,6 +120,10 @@ pub fn joints(game: Game) -> Text {
   }
 
   text
+}
+
+fn in_tree_order(umbrellas: [Umbrella]) -> List<Umbrella> {
+  umbrellas.sorted_by(each => each.path.map(side => Int(side)))
 }
 
 // Returns the words for a joint's load and strength, and for which way it leans.
@@ -138,6 +143,31 @@ fn describe_twist(twist: Int) -> Str {
 fn describe_water(umbrella: Umbrella) -> Text {
   if umbrella.is_open { return umbrella.drops().with_noun("drop", "drops") }
   "folded, {umbrella.drops()}/{umbrella.model.drops_to_open} drops"
+}
+
+// Lists each joint's storm load, in the same tree as `joints`.
+pub fn forecast(contraption: Contraption, reader: Str) -> Text {
+  umbrellas = contraption.umbrellas
+  var text: Text = if umbrellas.is_empty() { bare_mast } else { "" }
+  for each in in_tree_order(umbrellas) {
+    (burden, risk) = describe_storm(umbrellas, each)
+    remarks = [risk, describe_braces(each)].filter(remark => not remark.is_empty())
+    label = "{" ".repeat(each.path.size)}{each.number}"
+    line = "{label.pad_end(10)} {burden.pad_end(16)} {remarks.join("  ")}"
+    text.add("{line.trim_end()}\n")
+  }
+
+  text + braces_in_hand(contraption.braces_in_hand(reader))
+}
+
+// Returns the words for a joint's storm load and strength, and any warning.
+fn describe_storm(umbrellas: [Umbrella], base: Umbrella) -> (Text, Text) {
+  carried = load.in_a_storm(umbrellas, base)
+  ("storm {carried}/{base.strength()}", if carried > base.strength() { "at risk" } else { "" })
+}
+
+fn describe_braces(umbrella: Umbrella) -> Text {
+  if umbrella.braces.is_empty() { "" } else { "braced by {umbrella.braces.sorted().join(", ")}" }
 }
 
 pub fn scores(credits: Credits, reader: Str) -> Text {

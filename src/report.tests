@@ -1,4 +1,5 @@
 import random
+import ./contraption
 import ./crowd
 import ./helpers { add_anything, game_in }
 import ./shape { Wind }
@@ -117,4 +118,20 @@ test "news and refusals name what they're about" {
   expect refusal(:perch_taken(5), plan)
     == "Umbrella 5 is folded in that gap. Try again once it's open.\n"
   expect refusal(:no_room, plan) == "It would open outside the square, or too low to walk under.\n"
+}
+
+test "a forecast lines up its figures, and warns of each joint that a storm would snap" {
+  expect forecast(contraption.rusty_branch(), "ann") == """
+    1          storm 1189/1100  at risk
+     2         storm 646/600    at risk  braced by ann
+      3        storm 188/1000   braced by bo, bo
+    Braces in hand: 3.
+
+    """
+}
+
+test "a joint is at risk only if its storm load exceeds its strength" {
+  (bare_strength, warning) = each((160, ""), (159, "at risk"))
+  mast = Umbrella { ..umbrella.on_the_mast(), bare_strength }
+  expect describe_storm([mast], mast) == ("storm 160/{bare_strength}", warning)
 }

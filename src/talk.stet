@@ -86,6 +86,8 @@ fn Player.answer(edit self, request: Command) -> Text {
     :brace(number) => brace(number, @name)
     :unbrace(number) => unbrace(number, @name)
     :joints => shared_state.read(Shared, state => report.joints(state.game.value))
+    :forecast =>
+      shared_state.read(Shared, state => report.forecast(state.game.square.contraption, @name))
     :scores => shared_state.read(Shared, state => report.scores(state.game.credits, @name))
     :who => shared_state.read(Shared, state => report.who(state.player_names()))
     :help => command.help
