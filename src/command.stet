@@ -12,6 +12,7 @@ pub type Command =
   | unbrace(Int)
   | joints
   | forecast
+  | forecast_plan(Plan)
   | scores
   | who
   | help
@@ -20,7 +21,9 @@ pub type Command =
 // A malformed command comes with the form that it should have.
 pub type ParseError = unknown_command | malformed(Text)
 
-const add_usage = "add NUMBER left|right [up|out|down] [small|medium|large]"
+const plan_usage = "NUMBER left|right [up|out|down] [small|medium|large]"
+const add_usage = "add {plan_usage}"
+const forecast_usage = "forecast [{plan_usage}]"
 const brace_usage = "brace NUMBER"
 const unbrace_usage = "unbrace NUMBER"
 
@@ -34,7 +37,8 @@ pub const help = """
   {unbrace_usage}
            take one of your own back, unless a joint would snap without it
   joints   the load on each joint
-  forecast the load that each joint would carry in a storm
+  {forecast_usage}
+           the load on each joint in a storm, with any umbrella that you plan
   scores   who has kept the most pedestrians dry
   who      who is in the square
   help     this list
@@ -80,6 +84,8 @@ pub fn parse(line: [u8]) -> Command fails ParseError {
       :unbrace(parse_number(words[1..]) else fail ParseError.malformed(unbrace_usage))
     ["joints"] => :joints
     ["forecast"] => :forecast
+    ["forecast", ..] =>
+      :forecast_plan(parse_plan(words[1..]) else fail ParseError.malformed(forecast_usage))
     ["scores"] => :scores
     ["who"] => :who
     ["help"] => :help
@@ -119,6 +125,12 @@ test "a plan with a word missing, unknown or repeated is refused" {
   words = each("", "1", "left 1", "1 up", "1 left up down", "1 left small small", "1 left wide")
   expect parse("add {words}") fails :malformed(add_usage)
   expect parse("add 99999999999999999999 left") fails :malformed(add_usage)
+}
+
+test "forecast reads a plan as add does" {
+  words = each("1 left", "12 Right small  down", "1 left giant", "-1 right out")
+  expect parse("add {words}") is :add(plan) and parse("forecast {words}") == :forecast_plan(plan)
+  expect parse("forecast {each("1", "left 1", "1 left up down")}") fails :malformed(forecast_usage)
 }
 
 expect parse(" Brace  12 ") == :brace(12)

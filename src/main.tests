@@ -554,6 +554,7 @@ test "a bare mast can't be braced, and has nothing to forecast" with scenarios {
     join("ann")
     expect ask("ann", each("brace 1", "unbrace 1")) == "There's no umbrella 1."
     expect ask("ann", "forecast") == "The mast is bare. | Braces in hand: 4."
+    expect ask("ann", "forecast 1 left") == "There's no umbrella 1."
   })
 }
 
@@ -581,5 +582,40 @@ test "help says that real loads can exceed a forecast" with scenarios {
   with_server(() => {
     join("ann")
     expect send("ann", "help\n").contains("Real loads can exceed a forecast.")
+  })
+}
+
+test "a forecast of a plan changes nothing, and makes no news" with scenarios {
+  with_still_game(game.new(1), () => {
+    gather(["ann", "bo"])
+    expect ask("ann", "forecast 1 left down large")
+      == "1 storm 496/1100 | 2 storm 168/700 planned | Braces in hand: 4."
+    expect news("bo") == ""
+    expect ask("bo", "add 1 left").starts_with("Umbrella 2 is yours.")
+  })
+}
+
+test "a forecast of a plan warns of the joints that it would put at risk" with scenarios {
+  with_still_game(game.around(contraption.leftward_chain([:down, :up])), () => {
+    join("ann")
+    expect ask("ann", "forecast 3 left up large")
+      == "1 storm 1567/1100 at risk | 2 storm 840/700 at risk | 3 storm 294/400"
+        + " | 4 storm 80/400 planned | Braces in hand: 4."
+  })
+}
+
+test "a forecast of a plan that add would refuse gives only the refusal" with scenarios {
+  with_still_game(game.new(1), () => {
+    join("ann")
+    _ = ask("ann", "add 1 left down")
+    for (plan, reply) in [
+      ("1", "Try: forecast [NUMBER left|right [up|out|down] [small|medium|large]]"),
+      ("9 left", "There's no umbrella 9."),
+      ("1 right giant", "Only the town has a giant umbrella."),
+      ("2 left", "Umbrella 2 is still folded."),
+      ("1 left", "That rib tip already holds umbrella 2."),
+    ] {
+      expect ask("ann", "forecast {plan}") == reply
+    }
   })
 }

@@ -145,19 +145,28 @@ fn describe_water(umbrella: Umbrella) -> Text {
   "folded, {umbrella.drops()}/{umbrella.model.drops_to_open} drops"
 }
 
-// Lists each joint's storm load, in the same tree as `joints`.
-pub fn forecast(contraption: Contraption, reader: Str) -> Text {
+// Lists each joint's storm load, in the same tree as `joints`. The umbrella whose number is
+// `planned` is marked as such.
+pub fn forecast(contraption: Contraption, reader: Str, planned: Int? = none) -> Text {
   umbrellas = contraption.umbrellas
   var text: Text = if umbrellas.is_empty() { bare_mast } else { "" }
   for each in in_tree_order(umbrellas) {
     (burden, risk) = describe_storm(umbrellas, each)
-    remarks = [risk, describe_braces(each)].filter(remark => not remark.is_empty())
+    status: Text = if each.number == planned { "planned" } else { "" }
+    remarks = [risk, status, describe_braces(each)].filter(remark => not remark.is_empty())
     label = "{" ".repeat(each.path.size)}{each.number}"
     line = "{label.pad_end(10)} {burden.pad_end(16)} {remarks.join("  ")}"
     text.add("{line.trim_end()}\n")
   }
 
   text + braces_in_hand(contraption.braces_in_hand(reader))
+}
+
+// Gives the forecast as it would be just after the reader had added an umbrella.
+pub fn forecast_plan(contraption: Contraption, plan: Plan, reader: Str) -> Text fails Refusal {
+  var trial = copy contraption
+  number = trial.add(plan, reader)
+  forecast(trial, reader, planned: number)
 }
 
 // Returns the words for a joint's storm load and strength, and any warning.

@@ -135,3 +135,16 @@ test "a joint is at risk only if its storm load exceeds its strength" {
   mast = Umbrella { ..umbrella.on_the_mast(), bare_strength }
   expect describe_storm([mast], mast) == ("storm 160/{bare_strength}", warning)
 }
+
+test "a forecast of a plan marks the new umbrella, in its place in the tree" {
+  var built = contraption.leftward_chain([])
+  _ = built.add(Plan { parent: 1, side: :right, pose: :up, model: :small }, "ann")
+  plan = Plan { parent: 1, side: :left, pose: :up, model: :small }
+  expect forecast_plan(built, plan, "bo") == """
+    1          storm 276/1100
+     3         storm 44/700     planned
+     2         storm 44/700
+    Braces in hand: 4.
+
+    """
+}

@@ -88,6 +88,7 @@ fn Player.answer(edit self, request: Command) -> Text {
     :joints => shared_state.read(Shared, state => report.joints(state.game.value))
     :forecast =>
       shared_state.read(Shared, state => report.forecast(state.game.square.contraption, @name))
+    :forecast_plan(plan) => forecast_plan(plan, @name)
     :scores => shared_state.read(Shared, state => report.scores(state.game.credits, @name))
     :who => shared_state.read(Shared, state => report.who(state.player_names()))
     :help => command.help
@@ -117,6 +118,14 @@ fn unbrace(number: Int, name: Str) -> Text {
   }
 
   "Unbraced umbrella {number}. {report.braces_in_hand(in_hand)}"
+}
+
+fn forecast_plan(plan: Plan, name: Str) -> Text {
+  shared_state.read(Shared, state => {
+    report.forecast_plan(state.game.square.contraption, plan, name) catch reason {
+      report.refusal(reason, plan)
+    }
+  })
 }
 
 // A line that isn't a name ends the connection, since the client may speak some other protocol.
