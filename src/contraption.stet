@@ -1,5 +1,5 @@
 // All the umbrellas, and how they hold one another up.
-import ./load { is_beyond, is_overloaded, load_on, strength_of }
+import ./load { is_beyond, is_overloaded, load_on, needs_the_brace, strength_of }
 import ./shape { Canopy, Point, Wind, are_apart, fits_the_square }
 import ./umbrella { Plan, Umbrella, is_in_the_way, perch_column, sheds_at }
 
@@ -56,6 +56,10 @@ pub type Contraption { pub readonly umbrellas: List<Umbrella> = [] }
     every i, was in old @umbrellas { @umbrellas[i].braces == was.braces }
   }
 
+  // Nobody has more than four braces out, and no joint has more than three.
+  claim every name: Text { braces_on(@umbrellas, name) <= 4 }
+  claim every each in @umbrellas { each.braces.size <= 3 }
+
   // An umbrella only opens once it has enough water.
   claim every method { opens_only_when_wet(old @umbrellas, @umbrellas) }
 
@@ -86,6 +90,29 @@ pub type Contraption { pub readonly umbrellas: List<Umbrella> = [] }
 // The drops that some umbrellas hold, whether they're open or folded.
 pub spec fn water_on(umbrellas: [Umbrella]) -> Int {
   umbrellas.sum(each => each.water.left + each.water.right)
+}
+
+// How many of the braces on some umbrellas' joints are this owner's.
+pub spec fn braces_on(umbrellas: [Umbrella], owner: Str) -> Int {
+  umbrellas.sum(each => owned(each, owner))
+}
+
+spec fn owned(each: Umbrella, owner: Str) -> Int { each.braces.count(name => name == owner) }
+
+// Whether the only change is that this owner has `gain` more braces on the joint of one umbrella.
+pub spec fn only_braces_change(
+  before: [Umbrella],
+  after: [Umbrella],
+  number: Int,
+  owner: Str,
+  gain: Int,
+) -> Bool {
+  before.size == after.size and every i, was in before {
+    after[i] == Umbrella { ..was, braces: after[i].braces } and every name: Text {
+      owned(after[i], name)
+        == owned(was, name) + if was.number == number and name == owner { gain } else { 0 }
+    }
+  }
 }
 
 spec fn all_still_stand(before: [Umbrella], after: [Umbrella]) -> Bool {
@@ -156,6 +183,12 @@ spec fn planned_canopy(parent: Umbrella, plan: Plan) -> Canopy {
   plan.pose.canopy(parent.canopy.tip(plan.side), plan.side, plan.model.radius)
 }
 
+pub spec fn can_add(umbrellas: [Umbrella], plan: Plan) -> Bool {
+  any parent in umbrellas {
+    parent.number == plan.parent and can_hold(umbrellas, parent, plan)
+  }
+}
+
 spec fn can_hold(umbrellas: [Umbrella], parent: Umbrella, plan: Plan) -> Bool {
   canopy = planned_canopy(parent, plan)
   tip = parent.canopy.tip(plan.side)
@@ -190,9 +223,7 @@ pub fn Contraption.add(edit self, plan: Plan, builder: Str) -> Int fails Refusal
   }
 
   // A plan is refused only if it has to be.
-  claim succeeds == any parent in old @umbrellas {
-    parent.number == plan.parent and can_hold(old @umbrellas, parent, plan)
-  }
+  claim succeeds == can_add(old @umbrellas, plan)
 
   if plan.model is :giant { fail Refusal.not_for_players }
   parent =
@@ -253,6 +284,8 @@ fn Contraption.unused_number(self) -> Int {
 
 // A brace is in its owner's hand unless it's on a standing joint, so a fall gives it back.
 pub fn Contraption.braces_in_hand(self, owner: Str) -> Int {
+  claim result >= 0 and result + braces_on(@umbrellas, owner) == 4
+
   braces_per_name - @umbrellas.sum(each => each.braces.count(name => name == owner))
 }
 
@@ -260,6 +293,16 @@ pub type BraceRefusal = no_such_umbrella | none_in_hand | joint_full
 
 // Puts one of the owner's braces on the joint that holds an umbrella.
 pub fn Contraption.brace(edit self, number: Int, owner: Str) fails BraceRefusal {
+  claim if fails { @umbrellas == old @umbrellas }
+  claim if succeeds {
+    only_braces_change(old @umbrellas, @umbrellas, number, owner, 1)
+  }
+
+  // Its weight is never a reason to refuse it.
+  claim succeeds
+    == (braces_on(old @umbrellas, owner) < 4
+      and any each in old @umbrellas { each.number == number and each.braces.size < 3 })
+
   at = @umbrellas.find_where(each => each.number == number) else fail BraceRefusal.no_such_umbrella
   if @braces_in_hand(owner) == 0 { fail BraceRefusal.none_in_hand }
   if @umbrellas[at].braces.size == braces_per_joint { fail BraceRefusal.joint_full }
@@ -273,23 +316,51 @@ pub type UnbraceRefusal = no_such_umbrella | none_there | would_snap(Overload)
 
 // Takes one of the owner's braces off the joint that holds an umbrella.
 pub fn Contraption.unbrace(edit self, number: Int, owner: Str, wind: Wind) fails UnbraceRefusal {
+  claim if fails { @umbrellas == old @umbrellas }
+  claim if succeeds {
+    only_braces_change(old @umbrellas, @umbrellas, number, owner, -1)
+  }
+
+  // An owner can have it back just when that joint, and all that carry it, can do without it.
+  claim succeeds == any braced in old @umbrellas {
+    braced.number == number
+      and braced.braces.has(owner)
+      and every each in old @umbrellas { not needs_the_brace(old @umbrellas, braced, each, wind) }
+  }
+
+  // Nobody can bring down an umbrella that was safe, anywhere, by taking a brace away.
+  claim every i, was in old @umbrellas {
+    is_overloaded(old @umbrellas, was, wind) or not is_overloaded(@umbrellas, @umbrellas[i], wind)
+  }
+
   at = @umbrellas.find_where(each => each.number == number)
     else fail UnbraceRefusal.no_such_umbrella
   own = @umbrellas[at].braces.find_where(name => name == owner) else fail UnbraceRefusal.none_there
 
   var after = copy @umbrellas
   after[at].braces.remove(own)
-
-  // The joints that carry it count too, since the brace may be their counterweight.
-  if after.last_where(each => after[at].hangs_from(each) and load.is_too_much(after, each, wind))
-      is some(outermost) {
-    fail UnbraceRefusal.would_snap(Overload {
-      number: outermost.number,
-      load: load.on_joint(after, outermost, wind).total(),
-      strength: outermost.strength(),
-    })
+  prove every i, was in @umbrellas {
+    (is_beyond(after[at], after[i]) and is_overloaded(after, after[i], wind))
+      == needs_the_brace(@umbrellas, @umbrellas[at], was, wind)
   }
 
+  // The joints that carry it count too, since the brace may be their counterweight. An outer one
+  // comes later in the list, so it's named first.
+  for i, each in reverse after {
+    invariant every j in i..after.size {
+      not needs_the_brace(@umbrellas, @umbrellas[at], @umbrellas[j], wind)
+    }
+
+    if after[at].hangs_from(each) and load.is_too_much(after, each, wind) {
+      fail UnbraceRefusal.would_snap(Overload {
+        number: each.number,
+        load: load.on_joint(after, each, wind).total(),
+        strength: each.strength(),
+      })
+    }
+  }
+
+  prove @umbrellas[at].braces.has(owner)
   @umbrellas = after
 }
 
@@ -380,6 +451,13 @@ pub fn Contraption.snap(edit self, wind: Wind) -> Snap? {
     water_on(old @umbrellas) == water_on(@umbrellas) + water_on(snap.fallen)
   }
 
+  // The braces that leave the standing joints are just those that fell.
+  claim if result is some(snap) {
+    every name: Text {
+      braces_on(old @umbrellas, name) == braces_on(@umbrellas, name) + braces_on(snap.fallen, name)
+    }
+  }
+
   claim if result is none {
     @umbrellas == old @umbrellas
       and every each in @umbrellas { not is_overloaded(@umbrellas, each, wind) }
@@ -391,6 +469,29 @@ pub fn Contraption.snap(edit self, wind: Wind) -> Snap? {
   total = load.on_joint(@umbrellas, base, wind).total()
   fallen = @umbrellas.filter(each => each.hangs_from(base))
   proof load.branch_is_whole_load(@umbrellas, base, wind)
+  proof a_fall_parts_the_braces(@umbrellas, base)
+  proof a_fall_keeps_perches_apart(@umbrellas, base)
   @umbrellas.retain(each => not each.hangs_from(base))
   Snap { base, load: total, fallen }
+}
+
+// Each brace is either on the branch or on the rest, so a fall leaves nobody with more braces out.
+proof fn a_fall_parts_the_braces(umbrellas: [Umbrella], base: Umbrella) {
+  claim every name: Text {
+    branch = braces_on(umbrellas.filter(each => is_beyond(each, base)), name)
+    rest = braces_on(umbrellas.filter(each => not is_beyond(each, base)), name)
+    branch >= 0 and branch + rest == braces_on(umbrellas, name)
+  }
+}
+
+// Any two umbrellas that are left standing were both there before, in the same order.
+proof fn a_fall_keeps_perches_apart(umbrellas: [Umbrella], base: Umbrella) {
+  require every i in 0..umbrellas.size {
+    every j in 0..i { not share_a_perch(umbrellas[i], umbrellas[j]) }
+  }
+
+  spec rest = umbrellas.filter(each => not is_beyond(each, base))
+  claim every i in 0..rest.size {
+    every j in 0..i { not share_a_perch(rest[i], rest[j]) }
+  }
 }

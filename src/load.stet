@@ -48,6 +48,8 @@ pub fn is_too_much(umbrellas: [Umbrella], base: Umbrella, wind: Wind) -> Bool {
 // Returns the load that the joint of `base` would carry in a storm, in the gale that's worse for
 // it.
 pub fn in_a_storm(umbrellas: [Umbrella], base: Umbrella) -> Int {
+  claim result == storm_load_on(umbrellas, base)
+
   soaked =
     umbrellas.map(each => Umbrella { ..each, is_open: true, water: Water { left: storm_drops } })
   max(on_joint(soaked, base, -2).total(), on_joint(soaked, base, 2).total())
@@ -67,6 +69,35 @@ pub spec fn load_on(umbrellas: [Umbrella], base: Umbrella, wind: Int) -> Int {
   weight = umbrellas.sum(each => weight_share(each, base))
   twist = umbrellas.sum(each => twist_share(each, base, wind))
   weight + max(twist, -twist) / 4
+}
+
+// Whether the joint of `base` carries `braced`, and would be overloaded if that had one brace less.
+pub spec fn needs_the_brace(
+  umbrellas: [Umbrella],
+  braced: Umbrella,
+  base: Umbrella,
+  wind: Int,
+) -> Bool {
+  weight = umbrellas.sum(each => weight_share(each, base)) - 10
+  twist =
+    umbrellas.sum(each => twist_share(each, base, wind)) - 10 * (braced.joint.x - base.joint.x)
+  strength = strength_of(base) - if base.number == braced.number { 300 } else { 0 }
+  is_beyond(braced, base) and weight + max(twist, -twist) / 4 > strength
+}
+
+pub spec fn storm_load_on(umbrellas: [Umbrella], base: Umbrella) -> Int {
+  max(soaked_load_on(umbrellas, base, -2), soaked_load_on(umbrellas, base, 2))
+}
+
+// The load in this wind, if every umbrella were open and held 20 drops.
+spec fn soaked_load_on(umbrellas: [Umbrella], base: Umbrella, wind: Int) -> Int {
+  weight = umbrellas.sum(each => weight_share(when_soaked(each), base))
+  twist = umbrellas.sum(each => twist_share(when_soaked(each), base, wind))
+  weight + max(twist, -twist) / 4
+}
+
+spec fn when_soaked(each: Umbrella) -> Umbrella {
+  Umbrella { ..each, is_open: true, water: Water { left: 10, right: 10 } }
 }
 
 // What isn't beyond a joint puts no load on it.

@@ -1,9 +1,9 @@
 // What the server says about the game.
-import ./contraption { BraceRefusal, Contraption, Refusal, Snap, UnbraceRefusal, water_on }
+import ./contraption { BraceRefusal, Contraption, Refusal, Snap, UnbraceRefusal, can_add, water_on }
 import ./credits { Credits }
 import ./draw
 import ./game { Event, Game }
-import ./load { load_on, strength_of }
+import ./load { load_on, storm_load_on, strength_of }
 import ./news { Notice }
 import ./umbrella { Plan, Umbrella }
 
@@ -164,6 +164,9 @@ pub fn forecast(contraption: Contraption, reader: Str, planned: Int? = none) -> 
 
 // Gives the forecast as it would be just after the reader had added an umbrella.
 pub fn forecast_plan(contraption: Contraption, plan: Plan, reader: Str) -> Text fails Refusal {
+  // It accepts just the plans that `add` would.
+  claim succeeds == can_add(contraption.umbrellas, plan)
+
   var trial = copy contraption
   number = trial.add(plan, reader)
   forecast(trial, reader, planned: number)
@@ -171,6 +174,9 @@ pub fn forecast_plan(contraption: Contraption, plan: Plan, reader: Str) -> Text 
 
 // Returns the words for a joint's storm load and strength, and any warning.
 fn describe_storm(umbrellas: [Umbrella], base: Umbrella) -> (Text, Text) {
+  claim result.0 == "storm {storm_load_on(umbrellas, base)}/{strength_of(base)}"
+  claim result.1 == if storm_load_on(umbrellas, base) > strength_of(base) { "at risk" } else { "" }
+
   carried = load.in_a_storm(umbrellas, base)
   ("storm {carried}/{base.strength()}", if carried > base.strength() { "at risk" } else { "" })
 }

@@ -2,7 +2,9 @@
 // state stays as it was and the other connections carry on.
 import shared_state { SharedState, Table, Tx, Visitor }
 import tasks
-import ./contraption { BraceRefusal, Refusal, UnbraceRefusal }
+import ./contraption {
+  BraceRefusal, Refusal, UnbraceRefusal, braces_on, can_add, only_braces_change,
+}
 import ./game { Game }
 import ./news { News, Notice }
 import ./report
@@ -67,6 +69,8 @@ pub fn State.tick(edit self, edit tx: Tx) {
 pub fn State.frame(self) -> Int { @game.ticks / ticks_per_frame }
 
 pub fn State.add(edit self, plan: Plan, builder: Str) -> Int fails Refusal {
+  claim succeeds == can_add(old @game.square.contraption.umbrellas, plan)
+
   number = @game.edit_value(game => game.add(plan, builder))
   @news.post(Notice { audience: :all_but(builder), text: report.addition(builder, number, plan) })
 
@@ -75,6 +79,16 @@ pub fn State.add(edit self, plan: Plan, builder: Str) -> Int fails Refusal {
 
 // Returns how many braces the owner has left in hand.
 pub fn State.brace(edit self, number: Int, owner: Str) -> Int fails BraceRefusal {
+  claim if fails {
+    @game.square.contraption.umbrellas == old @game.square.contraption.umbrellas
+  }
+
+  claim if succeeds {
+    umbrellas = @game.square.contraption.umbrellas
+    only_braces_change(old @game.square.contraption.umbrellas, umbrellas, number, owner, 1)
+      and result + braces_on(umbrellas, owner) == 4
+  }
+
   @game.edit_value(game => game.brace(number, owner))
   @news.post(Notice { audience: :all_but(owner), text: "{owner} braces umbrella {number}." })
   @game.square.contraption.braces_in_hand(owner)
@@ -82,6 +96,16 @@ pub fn State.brace(edit self, number: Int, owner: Str) -> Int fails BraceRefusal
 
 // Returns how many braces the owner now has in hand.
 pub fn State.unbrace(edit self, number: Int, owner: Str) -> Int fails UnbraceRefusal {
+  claim if fails {
+    @game.square.contraption.umbrellas == old @game.square.contraption.umbrellas
+  }
+
+  claim if succeeds {
+    umbrellas = @game.square.contraption.umbrellas
+    only_braces_change(old @game.square.contraption.umbrellas, umbrellas, number, owner, -1)
+      and result + braces_on(umbrellas, owner) == 4
+  }
+
   @game.edit_value(game => game.unbrace(number, owner))
   @news.post(Notice { audience: :all_but(owner), text: "{owner} unbraces umbrella {number}." })
   @game.square.contraption.braces_in_hand(owner)
