@@ -2,7 +2,8 @@ import random
 import ./contraption
 import ./crowd
 import ./helpers { add_anything, game_in }
-import ./shape { Wind }
+import ./shape { Pose, Side, Wind }
+import ./umbrella { Model }
 import ./weather
 
 test "look names the wind, and puts each count under its own name" {
@@ -148,3 +149,35 @@ test "a forecast of a plan marks the new umbrella, in its place in the tree" {
 
     """
 }
+
+test "through a long game, a plan's forecast is the one after add, in the order of joints" {
+  var game = game.new(1), rng = random.new(7), accepted = 0, refused = 0
+  for _ in 0..2000 {
+    _ = game.tick()
+    game.brace(rng.between(1, 12), "name{rng.below(6)}") catch _ {}
+    plan = Plan {
+      parent: rng.between(1, 12),
+      side: Side.all[rng.below(2)],
+      pose: Pose.all[rng.below(3)],
+      model: Model.all[rng.below(4)],
+    }
+
+    foretold = forecast_plan(game.square.contraption, plan, "name0") catch reason {
+      expect game.add(plan, "name0") fails actual and actual == reason
+      refused += 1
+      continue
+    }
+
+    number = game.add(plan, "name0")
+    accepted += 1
+    lines = foretold.lines()
+    expect lines.filter(line => line.ends_with(" planned")).map(first_number) == [number]
+    expect lines.map(line => line.trim_suffix("planned").trim_end())
+      == forecast(game.square.contraption, "name0").lines()
+    expect lines[..lines.size - 1].map(first_number) == joints(game).lines().map(first_number)
+  }
+
+  expect accepted > 20 and refused > 20
+}
+
+fn first_number(line: Str) -> Int { line.words().first()?.to_int() else panic("{line}") }

@@ -1,5 +1,6 @@
 import random
 import ./contraption
+import ./helpers { add_anything }
 import ./shape { Pose, Side }
 
 pub fn starting_from(take game: Game) -> SharedState<State> {
@@ -54,4 +55,42 @@ test "after each crack, an owner is told once of all their braces that fell with
   expect state.news.since(0, "cy") == "{first}{second}"
   expect ["ann", "bo", "cy"].map(name => state.game.square.contraption.braces_in_hand(name))
     == [4, 4, 3]
+}
+
+test "through a long game, each hand follows from what its owner did and was told" {
+  var state = State { game: Frozen.of(game.new(each(1, 2))) }, tx = Tx.for_test()
+  var rng = random.new(7), hands = [4; 5], returned = 0, needed = 0
+  names = ["ann", "bo", "cy", "di", "ed"]
+  for _ in 0..2000 {
+    (player, number) = (rng.below(5), rng.between(1, 8))
+    match rng.below(3) {
+      0 => state.game.edit_value(game => add_anything(edit game, edit rng, names[player]))
+      1 => {
+        _ = state.brace(number, names[player]) catch _ { continue }
+        hands[player] -= 1
+      }
+      else => {
+        _ = state.unbrace(number, names[player]) catch reason {
+          if reason is :would_snap(_) { needed += 1 }
+          continue
+        }
+
+        hands[player] += 1
+      }
+    }
+
+    place = state.news.end()
+    state.tick(edit tx)
+    for at, name in names {
+      for line in state.news.since(place, name).lines() {
+        count = line.strip_prefix("* You get ")?.cut(' ').0.to_int() else continue
+        hands[at] += count
+        returned += count
+      }
+
+      expect hands[at] == state.game.square.contraption.braces_in_hand(name)
+    }
+  }
+
+  expect returned > 20 and needed > 0
 }

@@ -49,6 +49,20 @@ fn main() {
 
   [winner] = winners else panic("{winners.size} players got the same rib tip")
 
+  // Everyone wants to brace the mast, and is then shown who did.
+  for player in players { player.add("brace 1\n".bytes) }
+  var bracers = List<Text>()
+  for at, player in players {
+    if ask(player, "who", "In the square").contains("Braced umbrella 1.") {
+      bracers.push("player{at}")
+    }
+  }
+
+  if bracers.size != 3 { panic("{bracers.size} players braced the same joint") }
+  for player in players {
+    _ = ask(player, "forecast 1 right", "braced by {bracers.sorted().join(", ")}\n")
+  }
+
   // The others watch without reading, which mustn't hold up the game.
   for at, player in players {
     if at != winner { player.add("watch\n".bytes) }
