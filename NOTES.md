@@ -1,7 +1,12 @@
 # Notes
 
 ## Open questions
-None.
+- Should braces ever wear out, or lapse? They stay on when their owner leaves, they stop rust, and
+  every new name has four. So one person with several names can brace every joint, and a full
+  contraption can then stand for good, with no room for newcomers. It's built as the ticket says.
+- Should `brace` and `unbrace` be paced? Each makes news, so one player who repeats them can push
+  the others past the 1,000 notices that are kept, within a tick. The ticket gives no limit, so
+  there's none.
 
 ## Rules that must always hold
 1. Every drop that has fallen is on a canopy, in the air or on the ground, and the counts add up.
