@@ -1,12 +1,10 @@
 # Notes
 
 ## Open questions
-- Should braces ever wear out, or lapse? They stay on when their owner leaves, they stop rust, and
-  every new name has four. So one person with several names can brace every joint, and a full
-  contraption can then stand for good, with no room for newcomers. It's built as the ticket says.
-- Should `brace` and `unbrace` be paced? Each makes news, so one player who repeats them can push
-  the others past the 1,000 notices that are kept, within a tick. The ticket gives no limit, so
-  there's none.
+- Should someone else's brace stop me from removing my umbrella? The ticket only returns my own
+  braces, and says that `remove` isn't a fall, so by rule 8 it can't take anyone else's off. It's
+  refused. Braces never lapse, so a friend who braces my umbrella and leaves keeps it up until they
+  come back or it falls. Giving their brace back instead would need a change to rule 8.
 
 ## Rules that must always hold
 1. Every drop that has fallen is on a canopy, in the air or on the ground, and the counts add up.
@@ -20,6 +18,8 @@
 7. I never lose a credit.
 8. My braces in hand and on standing joints always add up to four. Only I or a fall can take one off.
 9. A forecast accepts just the plans that `add` would.
+10. `remove` itself takes down only the umbrella that it names, and only for its builder.
+11. A refused `remove` changes nothing.
 
 ## Other rules
 - A tick is half a second. In one, a drop falls a row and a pedestrian takes a step. The game goes
@@ -35,20 +35,28 @@
   and no later step undoes it. Only helpers are thanked.
 - At every tenth tick of the game, each joint at a rib tip that has no brace just then loses 1 of its
   strength. Earlier rust stays under a brace. The mast doesn't rust, but it snaps like any other
-  joint. Nobody can take an umbrella down.
+  joint.
+- `remove` is refused if there's no such umbrella, then if it isn't mine, then if it holds another,
+  even a folded one of mine (rules 3 and 10), and then if its joint has anyone else's brace (rule 8).
+  The refusal names the older umbrella that it holds, or the owner of the oldest such brace. It's
+  never refused for what it does to the loads, which the next tick judges.
+- An umbrella that's removed spills its water into the air, as one that falls does (rule 1), and
+  leaves no wreck. My braces on its joint return to my hand. I keep my credits, and stay a helper of
+  anyone whom it has sheltered.
 - `brace` is refused if there's no such umbrella, then if I have none in hand, and then if the joint
   has three. It's never refused for its weight, so it can snap a joint below it at the next tick.
 - `unbrace` is refused if there's no such umbrella, then if none of the braces there is mine, and
   then if that joint or one that carries it would be overloaded right now without the brace. That
   refusal names the outermost such joint, with its figures without the brace.
-- The others hear of each `brace` and `unbrace`. A refusal or a forecast changes nothing, and makes
-  no news.
+- The others hear of each `brace`, `unbrace` and `remove`. A refusal or a forecast changes nothing,
+  and makes no news. No command is paced.
+- Braces never wear out or lapse.
 - After a "Crack!", each owner of braces that fell is told how many they get back, once for that
   snap. An owner who is away gets them back too, and isn't told.
 - Braces catch no rain, give no shelter and earn no credit. The mast's `&` is at its foot, behind any
   pedestrian.
-- `brace` and `unbrace` read their number as `add` does, so `-1` is an umbrella that isn't there, and
-  a number too long for 64 bits gets the "Try:" line.
+- `brace`, `unbrace` and `remove` read their number as `add` does, so `-1` is an umbrella that isn't
+  there, and a number too long for 64 bits gets the "Try:" line.
 - A forecast lists the joints in the order of `joints`. "at risk", "planned" and "braced by" come in
   that order, with a name for each brace, in order of name. A plan that `add` would refuse gets only
   that refusal.
@@ -62,7 +70,7 @@
   one cell, it gets the runoff from both, and a plan for the other tip is refused until it opens.
 - A canopy has to fit inside the picture, be above people's heads, and leave a free cell between
   itself and its neighbors. Stems may cross anything.
-- A new umbrella gets the lowest free number, so numbers are used again after a fall.
+- A new umbrella gets the lowest free number, so numbers are used again after a fall or a `remove`.
 - Rain also falls just outside the picture, and those drops are in the counts.
 - A name is 1 to 16 ASCII letters or digits, and is turned to lower case. Anything else in place of
   a name ends the connection, and so does a minute's silence there or in the middle of a line, or a
