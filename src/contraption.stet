@@ -44,15 +44,15 @@ pub type Contraption { pub readonly umbrellas: List<Umbrella> = [] }
     }
   }
 
-  // Only a snap brings an umbrella down.
-  claim every method except [snap] { all_still_stand(old @umbrellas, @umbrellas) }
+  // Only a snap or its builder brings an umbrella down.
+  claim every method except [snap, remove] { all_still_stand(old @umbrellas, @umbrellas) }
 
   // Only rust and braces change a joint's strength.
-  claim every method except [snap, rust] {
+  claim every method except [snap, remove, rust] {
     every i, was in old @umbrellas { @umbrellas[i].bare_strength == was.bare_strength }
   }
 
-  claim every method except [snap, brace, unbrace] {
+  claim every method except [snap, remove, brace, unbrace] {
     every i, was in old @umbrellas { @umbrellas[i].braces == was.braces }
   }
 
@@ -64,11 +64,11 @@ pub type Contraption { pub readonly umbrellas: List<Umbrella> = [] }
   claim every method { opens_only_when_wet(old @umbrellas, @umbrellas) }
 
   // Nothing folds up again, and a folded umbrella's water is just the drops that it has caught.
-  claim every method except [snap] {
+  claim every method except [snap, remove] {
     every i, was in old @umbrellas { @umbrellas[i].is_open or not was.is_open }
   }
 
-  claim every method except [snap, catch_drop] {
+  claim every method except [snap, remove, catch_drop] {
     every i, was in old @umbrellas { was.is_open or @umbrellas[i].water == was.water }
   }
 
@@ -282,7 +282,32 @@ fn Contraption.unused_number(self) -> Int {
   number
 }
 
-// A brace is in its owner's hand unless it's on a standing joint, so a fall gives it back.
+// Why an umbrella can't be taken down.
+pub type RemoveRefusal =
+  | no_such_umbrella
+  | not_yours
+  | still_holds(Int)  // That umbrella would be left hanging in the air.
+  | braced_by(Text)   // Only that owner, or a fall, can take their brace off.
+
+// Takes down one of the builder's own umbrellas, and returns it with the water that it held.
+pub fn Contraption.remove(edit self, number: Int, builder: Str) -> Umbrella fails RemoveRefusal {
+  at = @umbrellas.find_where(each => each.number == number) else fail RemoveRefusal.no_such_umbrella
+  named = @umbrellas[at]
+  if named.builder != builder { fail RemoveRefusal.not_yours }
+  if @umbrellas.first_where(each => each.number != number and each.hangs_from(named))
+      is some(held) {
+    fail RemoveRefusal.still_holds(held.number)
+  }
+
+  if named.braces.first_where(owner => owner != builder) is some(owner) {
+    fail RemoveRefusal.braced_by(owner)
+  }
+
+  @umbrellas.remove(at)
+}
+
+// A brace is in its owner's hand unless it's on a standing joint, so a fall or `remove` gives it
+// back.
 pub fn Contraption.braces_in_hand(self, owner: Str) -> Int {
   claim result >= 0 and result + braces_on(@umbrellas, owner) == 4
 

@@ -323,3 +323,74 @@ test "a storm load takes the worse gale for each joint, whatever is open or wet 
   expect contraption.umbrellas.map(each => load.in_a_storm(contraption.umbrellas, each))
     == [496, 168]
 }
+
+test "a builder takes down one umbrella, and its tip, its space and its number are free again" {
+  var contraption = planted()
+  _ = contraption.grow(1, :left, :up, :large)
+  _ = contraption.grow(1, :right, :up, :large)
+  _ = contraption.grow(2, :right, :up, :small)
+  _ = contraption.grow(3, :right, :up, :small)
+  contraption.umbrellas[3].is_open = each(true, false)
+  expect contraption.grow(3, :left, :up, :small) fails :would_hit(4)
+
+  before = copy contraption.umbrellas
+  expect contraption.remove(4, "ann") == before[3]
+  expect contraption.umbrellas == [before[0], before[1], before[2], before[4]]
+
+  (parent, side) = each((2, Side.right), (3, Side.left))
+  expect contraption.grow(parent, side, :up, :small) == 4
+}
+
+test "nobody takes down the town's umbrella, or someone else's" {
+  var contraption = leftward_chain([:down, :up])
+  before = copy contraption
+  expect contraption.remove(each(-1, 0, 4), "ann") fails :no_such_umbrella
+  expect contraption.remove(1, each("ann", "")) fails :not_yours
+  expect contraption.remove(each(2, 3), "bo") fails :not_yours
+  expect contraption == before
+}
+
+test "an umbrella stays up while it holds another, whoever built that, open or folded" {
+  var contraption = leftward_chain([:up])
+  builder = each("ann", "bo")
+  for side in [Side.right, Side.left] {
+    _ = contraption.add(Plan { parent: 2, side, pose: :up, model: :small }, builder)
+  }
+
+  contraption.umbrellas[2].is_open = each(true, false)
+  for held in [3, 4] {
+    before = copy contraption
+    expect contraption.remove(2, "ann") fails :still_holds(held)
+    expect contraption == before
+    _ = contraption.remove(held, builder)
+  }
+
+  _ = contraption.remove(2, "ann")
+  expect contraption == planted()
+}
+
+test "a refusal names an umbrella on its own tip, though one further out has a lower number" {
+  var contraption = leftward_chain([:up])
+  _ = contraption.grow(1, :right, :up, :small)
+  expect contraption.grow(2, :left, :up, :small) == 4
+  _ = contraption.remove(3, "ann")
+  expect contraption.grow(4, :left, :up, :small) == 3
+  contraption.brace(2, "bo")
+  expect contraption.remove(2, "ann") fails :still_holds(4)
+}
+
+test "an umbrella stays up while its joint has someone else's brace" {
+  var contraption = leftward_chain([:down])
+  for name in ["ann", "cy", "bo"] { contraption.brace(2, name) }
+  for name in ["ann", "bo"] { contraption.brace(1, name) }
+
+  for owner in ["cy", "bo"] {
+    before = copy contraption
+    expect contraption.remove(2, "ann") fails :braced_by(owner)
+    expect contraption == before
+    contraption.unbrace(2, owner, 0)
+  }
+
+  _ = contraption.remove(2, "ann")
+  expect ["ann", "bo", "cy"].map(name => contraption.braces_in_hand(name)) == [3, 3, 4]
+}

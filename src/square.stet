@@ -1,6 +1,6 @@
 // The contraption and the rain that falls around it. This module accounts for every drop.
 import ./contraption {
-  BraceRefusal, Contraption, Refusal, Snap, UnbraceRefusal, was_too_much, water_on,
+  BraceRefusal, Contraption, Refusal, RemoveRefusal, Snap, UnbraceRefusal, was_too_much, water_on,
 }
 import ./load { is_beyond, is_overloaded }
 import ./shape { Point, Wind, falls_to }
@@ -34,6 +34,12 @@ pub fn new() -> Square {
 
 pub fn Square.add(edit self, plan: Plan, builder: Str) -> Int fails Refusal {
   @contraption.add(plan, builder)
+}
+
+// The umbrella is gone at once and leaves no wreck, but its water has to go somewhere.
+pub fn Square.remove(edit self, number: Int, builder: Str) fails RemoveRefusal {
+  removed = @contraption.remove(number, builder)
+  removed.spill(edit @air)
 }
 
 pub fn Square.brace(edit self, number: Int, owner: Str) fails BraceRefusal {

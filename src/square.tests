@@ -122,3 +122,36 @@ test "when the mast snaps its water is spilled, and the town puts up a new umbre
   expect square.tidy()
   expect square.contraption.umbrellas.size == 1 and square.wrecks.is_empty()
 }
+
+test "a folded umbrella that's taken down spills its water where it sat, and leaves no wreck" {
+  var square = new()
+  plan = Plan { parent: 1, side: :left, pose: :down, model: :large }
+  _ = square.add(plan, "ann")
+  square.pour(15, 29)
+
+  before = copy square
+  expect square.remove(2, "bo") fails :not_yours
+  expect square == before
+
+  square.remove(2, "ann")
+  expect square.air == List.filled(15, Point { x: 29, y: 9 }) and square.wrecks.is_empty()
+
+  // The water falls on past the next umbrella on that tip.
+  _ = square.add(plan, "ann")
+  square.pour(0, 29)
+  expect square.census() == Census { fallen: 15, on_canopies: 0, in_air: 0, on_ground: 15 }
+}
+
+test "an open umbrella that's taken down spills its water along its rim" {
+  var square = new()
+  _ = square.add(Plan { parent: 1, side: :left, pose: :up, model: :small }, "ann")
+  square.pour(8, 29)
+  _ = square.rain(List.filled(7, 30), 0)
+  while not square.air.is_empty() { _ = square.rain([], 0) }
+  expect square.census() == Census { fallen: 15, on_canopies: 7, in_air: 0, on_ground: 8 }
+
+  square.remove(2, "ann")
+  expect square.air == List.filled_by(7, at => Point { x: 27 + at, y: 12 })
+  expect square.census() == Census { fallen: 15, on_canopies: 0, in_air: 7, on_ground: 8 }
+  expect square.wrecks.is_empty()
+}
