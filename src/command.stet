@@ -8,6 +8,7 @@ pub type Command =
   | look
   | watch
   | add(Plan)
+  | remove(Int)
   | brace(Int)
   | unbrace(Int)
   | joints
@@ -24,6 +25,7 @@ pub type ParseError = unknown_command | malformed(Text)
 const plan_usage = "NUMBER left|right [up|out|down] [small|medium|large]"
 const add_usage = "add {plan_usage}"
 const forecast_usage = "forecast [{plan_usage}]"
+const remove_usage = "remove NUMBER"
 const brace_usage = "brace NUMBER"
 const unbrace_usage = "unbrace NUMBER"
 
@@ -32,6 +34,9 @@ pub const help = """
   watch    keep drawing it, until you press Enter
   {add_usage}
            fix a folded umbrella to a rib tip, as in: add 1 left down large
+  {remove_usage}
+           take down an umbrella of your own, unless it holds another or has
+           someone else's brace. Your braces on it come back to you
   {brace_usage}
            put one of your braces on the joint that holds any umbrella
   {unbrace_usage}
@@ -79,6 +84,7 @@ pub fn parse(line: [u8]) -> Command fails ParseError {
     ["look"] => :look
     ["watch"] => :watch
     ["add", ..] => :add(parse_plan(words[1..]) else fail ParseError.malformed(add_usage))
+    ["remove", ..] => :remove(parse_number(words[1..]) else fail ParseError.malformed(remove_usage))
     ["brace", ..] => :brace(parse_number(words[1..]) else fail ParseError.malformed(brace_usage))
     ["unbrace", ..] =>
       :unbrace(parse_number(words[1..]) else fail ParseError.malformed(unbrace_usage))
@@ -135,9 +141,11 @@ test "forecast reads a plan as add does" {
 
 expect parse(" Brace  12 ") == :brace(12)
 expect parse("unbrace 3") == :unbrace(3)
+expect parse("REMOVE 2") == :remove(2)
 
-test "anything but one number after brace or unbrace is refused" {
+test "anything but one number after brace, unbrace or remove is refused" {
   words = each("", "two", "1 2", "1 left", "1.5", "99999999999999999999")
   expect parse("brace {words}") fails :malformed("brace NUMBER")
   expect parse("unbrace {words}") fails :malformed("unbrace NUMBER")
+  expect parse("remove {words}") fails :malformed("remove NUMBER")
 }

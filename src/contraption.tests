@@ -299,6 +299,17 @@ pub fn leftward_chain(poses: [Pose]) -> Contraption {
   contraption
 }
 
+// Large umbrellas, all open and dry, each given by its builder, its parent, its side and its pose.
+pub fn built_from(plans: [(Str, Int, Side, Pose)]) -> Contraption {
+  var contraption = planted()
+  for (builder, parent, side, pose) in plans {
+    _ = contraption.add(Plan { parent, side, pose, model: :large }, builder)
+    contraption.umbrellas[contraption.umbrellas.size - 1].is_open = true
+  }
+
+  contraption
+}
+
 // Joint 2 has rusted to 300, and only Ann's brace holds it up. Joint 3 has two of Bo's.
 pub fn rusty_branch() -> Contraption {
   var contraption = leftward_chain([:down, :down])

@@ -1,7 +1,7 @@
 // The whole game, as one value that moves on a tick at a time. The same seed and the same plans
 // give the same game.
 import random { Rng }
-import ./contraption { BraceRefusal, Refusal, Snap, UnbraceRefusal, was_too_much }
+import ./contraption { BraceRefusal, Refusal, RemoveRefusal, Snap, UnbraceRefusal, was_too_much }
 import ./credits { Credits }
 import ./crowd { Crowd, Pedestrian, arrives_owing, has_stepped, is_setting_out, next_column, owes }
 import ./load { is_beyond, is_overloaded }
@@ -45,6 +45,10 @@ pub fn new(seed: Int) -> Game {
 
 pub fn Game.add(edit self, plan: Plan, builder: Str) -> Int fails Refusal {
   @square.add(plan, builder)
+}
+
+pub fn Game.remove(edit self, number: Int, builder: Str) fails RemoveRefusal {
+  @square.remove(number, builder)
 }
 
 pub fn Game.brace(edit self, number: Int, owner: Str) fails BraceRefusal {

@@ -16,6 +16,14 @@ pub fn around(take contraption: contraption.Contraption) -> Game {
   Game { ..new(1), square: square.around(contraption) }
 }
 
+// The same game, once this builder has kept `count` more pedestrians dry.
+pub fn with_credits(take game: Game, builder: Str, count: Int) -> Game {
+  var pedestrian = Pedestrian("a poet", 35, 36)
+  pedestrian.walk([], [Umbrella { ..umbrella.on_the_mast(), builder }], 0)
+  for _ in 0..count { expect game.credits.award(pedestrian) }
+  game
+}
+
 test "no weather brings down the town's umbrella by itself" {
   var game = new(each(1, 2))
   for _ in 0..10_000 {

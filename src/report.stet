@@ -1,5 +1,7 @@
 // What the server says about the game.
-import ./contraption { BraceRefusal, Contraption, Refusal, Snap, UnbraceRefusal, can_add, water_on }
+import ./contraption {
+  BraceRefusal, Contraption, Refusal, RemoveRefusal, Snap, UnbraceRefusal, can_add, water_on,
+}
 import ./credits { Credits }
 import ./draw
 import ./game { Event, Game }
@@ -80,6 +82,15 @@ pub fn refusal(reason: Refusal, plan: Plan) -> Text {
     :no_room => "It would open outside the square, or too low to walk under.\n"
     :would_hit(number) => "It would open into umbrella {number}.\n"
     :perch_taken(number) => "Umbrella {number} is folded in that gap. Try again once it's open.\n"
+  }
+}
+
+pub fn remove_refusal(reason: RemoveRefusal, number: Int) -> Text {
+  match reason {
+    :no_such_umbrella => no_such_umbrella(number)
+    :not_yours => "Umbrella {number} isn't yours.\n"
+    :still_holds(held) => "Umbrella {number} still holds umbrella {held}.\n"
+    :braced_by(owner) => "Umbrella {number} is braced by {owner}, who has to unbrace it first.\n"
   }
 }
 

@@ -3,7 +3,7 @@
 import shared_state { SharedState, Table, Tx, Visitor }
 import tasks
 import ./contraption {
-  BraceRefusal, Refusal, UnbraceRefusal, braces_on, can_add, only_braces_change,
+  BraceRefusal, Refusal, RemoveRefusal, UnbraceRefusal, braces_on, can_add, only_braces_change,
 }
 import ./game { Game }
 import ./news { News, Notice }
@@ -33,12 +33,12 @@ pub type State {
   }
 
   // Nothing that a player does moves, changes or replaces an umbrella that's already up, apart from
-  // the braces on its joint.
-  claim every method except [tick, brace, unbrace] {
+  // the braces on its joint, and `remove`.
+  claim every method except [tick, remove, brace, unbrace] {
     (old @game.square.contraption.umbrellas).is_prefix_of(@game.square.contraption.umbrellas)
   }
 
-  claim every method except [tick] {
+  claim every method except [tick, remove] {
     every i, was in old @game.square.contraption.umbrellas {
       @game.square.contraption.umbrellas.get(i) is some(now)
         and now == Umbrella { ..was, braces: now.braces }
@@ -75,6 +75,17 @@ pub fn State.add(edit self, plan: Plan, builder: Str) -> Int fails Refusal {
   @news.post(Notice { audience: :all_but(builder), text: report.addition(builder, number, plan) })
 
   number
+}
+
+// Returns how many braces the builder now has in hand.
+pub fn State.remove(edit self, number: Int, builder: Str) -> Int fails RemoveRefusal {
+  @game.edit_value(game => game.remove(number, builder))
+  @news.post(Notice {
+    audience: :all_but(builder),
+    text: "{builder} takes down umbrella {number}.",
+  })
+
+  @game.square.contraption.braces_in_hand(builder)
 }
 
 // Returns how many braces the owner has left in hand.

@@ -83,6 +83,7 @@ fn Player.answer(edit self, request: Command) -> Text {
       "Press Enter to stop watching.\n"
     }
     :add(plan) => add(plan, @name)
+    :remove(number) => remove(number, @name)
     :brace(number) => brace(number, @name)
     :unbrace(number) => unbrace(number, @name)
     :joints => shared_state.read(Shared, state => report.joints(state.game.value))
@@ -102,6 +103,14 @@ fn add(plan: Plan, name: Str) -> Text {
   }
 
   "Umbrella {number} is yours. It needs {plan.model.drops_to_open} drops to open.\n"
+}
+
+fn remove(number: Int, name: Str) -> Text {
+  in_hand = shared_state.change(Shared, (state, _) => state.remove(number, name)) catch reason {
+    return report.remove_refusal(reason, number)
+  }
+
+  "Took down umbrella {number}. {report.braces_in_hand(in_hand)}"
 }
 
 fn brace(number: Int, name: Str) -> Text {
