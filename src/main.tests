@@ -740,3 +740,22 @@ test "a counterweight can be removed, and the next tick judges the loads" with s
     },
   )
 }
+
+test "if a builder removes as another builds on it or braces it, just one of them succeeds"
+    with scenarios {
+  (line, success, refusal) = each(
+    ("add 2 left", "Umbrella 3 is yours.", "Umbrella 2 still holds umbrella 3."),
+    ("brace 2", "Braced umbrella 2.", "Umbrella 2 is braced by bo,"),
+  )
+
+  var turns = [("ann", "remove 2"), ("bo", line)]
+  if each(false, true) { turns.reverse() }
+  with_still_game(game.around(contraption.leftward_chain([:down])), () => {
+    gather(["ann", "bo"])
+    heard = simulate(only: [], () => tasks.map(turns, ((name, text)) => ask(name, text))).join(" ")
+    is_down = heard.contains("Took down umbrella 2.")
+    expect heard.contains("There's no umbrella 2.") == is_down
+    expect heard.contains(success) != is_down and heard.contains(refusal) != is_down
+    expect (figures("ann") == ["100/1100"]) == is_down
+  })
+}

@@ -94,3 +94,51 @@ test "through a long game, each hand follows from what its owner did and was tol
 
   expect returned > 20 and needed > 0
 }
+
+// Why the ticket and the rules would refuse a `remove`. This goes by where stems begin, and not by
+// the paths that the code uses.
+fn reason_to_refuse(umbrellas: [Umbrella], number: Int, name: Str) -> Text? {
+  named = umbrellas.first_where(each => each.number == number) else return "There's no umbrella"
+  tips = Side.all.map(side => named.canopy.tip(side))
+  if named.builder != name { return "isn't yours" }
+  if umbrellas.any(each => tips.has(each.joint)) { return "still holds" }
+  if named.braces.any(owner => owner != name) { "is braced by" } else { none }
+}
+
+test "through a long game, remove takes down just what it may, and loses no drop or brace" {
+  var state = State { game: Frozen.of(game.new(each(1, 2))) }, tx = Tx.for_test()
+  var rng = random.new(7), reasons = Set<Text>(), spills = 0
+  names = ["ann", "bo"]
+  for _ in 0..2500 {
+    state.tick(edit tx)
+    state.game.edit_value(game => add_anything(edit game, edit rng, names[rng.below(2)]))
+    (name, number) = (names[rng.below(2)], rng.between(1, 8))
+    if rng.below(4) != 0 { continue }
+    if rng.below(4) == 0 {
+      _ = state.brace(number, name) catch _ { 0 }
+      continue
+    }
+
+    before = copy state.game.value
+    standing = before.square.contraption.umbrellas
+    place = state.news.end()
+    expected = reason_to_refuse(standing, number, name)
+    in_hand = state.remove(number, name) catch reason {
+      words = expected else panic("it shouldn't have been refused")
+      expect report.remove_refusal(reason, number).contains(words)
+      expect state.game.square == before.square and state.news.end() == place
+      reasons.add(words)
+      continue
+    }
+
+    expect expected is none and state.news.end() == place + 1
+    removed = standing.first_where(each => each.number == number) else panic("it wasn't there")
+    square = state.game.square
+    expect square.contraption.umbrellas == standing.filter(each => each.number != number)
+    expect square.air.size == before.square.air.size + removed.drops()
+    expect in_hand == before.square.contraption.braces_in_hand(name) + removed.braces.size
+    if removed.drops() > 0 { spills += 1 }
+  }
+
+  expect reasons.size == 4 and spills > 10
+}

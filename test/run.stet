@@ -49,6 +49,15 @@ fn main() {
 
   [winner] = winners else panic("{winners.size} players got the same rib tip")
 
+  // Everyone tries to take it down, and its builder then puts it back.
+  for player in players { player.add("remove 2\n".bytes) }
+  for at, player in players {
+    took_it_down = ask(player, "who", "In the square").contains("Took down umbrella 2.")
+    if took_it_down != (at == winner) { panic("player{at} got the wrong answer to remove") }
+  }
+
+  _ = ask(players[winner], "add 1 left down large", "Umbrella 2 is yours.")
+
   // Everyone wants to brace the mast, and is then shown who did.
   for player in players { player.add("brace 1\n".bytes) }
   var bracers = List<Text>()
