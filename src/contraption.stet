@@ -289,8 +289,39 @@ pub type RemoveRefusal =
   | still_holds(Int)  // That umbrella would be left hanging in the air.
   | braced_by(Text)   // Only that owner, or a fall, can take their brace off.
 
+pub spec fn can_remove(umbrellas: [Umbrella], number: Int, builder: Str) -> Bool {
+  any named in umbrellas {
+    named.number == number
+      and named.builder == builder
+      and (every each in umbrellas { each.number == number or not is_beyond(each, named) })
+      and every owner in named.braces { owner == builder }
+  }
+}
+
 // Takes down one of the builder's own umbrellas, and returns it with the water that it held.
 pub fn Contraption.remove(edit self, number: Int, builder: Str) -> Umbrella fails RemoveRefusal {
+  claim if fails { @umbrellas == old @umbrellas }
+
+  // What it does to the loads is never a reason to refuse it.
+  claim succeeds == can_remove(old @umbrellas, number, builder)
+
+  // Only the one that's named comes down, and all the others stay as they are.
+  claim if succeeds {
+    (old @umbrellas).has(result)
+      and result.number == number
+      and @umbrellas == (old @umbrellas).filter(each => each.number != number)
+  }
+
+  claim if succeeds {
+    water_on(old @umbrellas) == water_on(@umbrellas) + result.drops()
+  }
+
+  // Nobody else loses an umbrella, or has a brace taken off.
+  claim every was in old @umbrellas { was.builder == builder or @umbrellas.has(was) }
+  claim every name: Text {
+    name == builder or braces_on(@umbrellas, name) == braces_on(old @umbrellas, name)
+  }
+
   at = @umbrellas.find_where(each => each.number == number) else fail RemoveRefusal.no_such_umbrella
   named = @umbrellas[at]
   if named.builder != builder { fail RemoveRefusal.not_yours }

@@ -48,6 +48,9 @@ pub fn Game.add(edit self, plan: Plan, builder: Str) -> Int fails Refusal {
 }
 
 pub fn Game.remove(edit self, number: Int, builder: Str) fails RemoveRefusal {
+  // Pedestrians keep their helpers, and the weather goes on as it would have.
+  claim identical(self, Game { ..old self, square: @square })
+
   @square.remove(number, builder)
 }
 

@@ -38,6 +38,17 @@ pub fn Square.add(edit self, plan: Plan, builder: Str) -> Int fails Refusal {
 
 // The umbrella is gone at once and leaves no wreck, but its water has to go somewhere.
 pub fn Square.remove(edit self, number: Int, builder: Str) fails RemoveRefusal {
+  claim if fails { identical(self, old self) }
+  claim @wrecks == old @wrecks and @fallen == old @fallen and @on_ground == old @on_ground
+
+  // The rain stays where it is, and spilled water starts from where the umbrella held it.
+  claim (old @air).is_prefix_of(@air)
+  claim every i in (old @air).size..@air.size {
+    any each in old @contraption.umbrellas {
+      each.number == number and held_water_at(each, @air[i])
+    }
+  }
+
   removed = @contraption.remove(number, builder)
   removed.spill(edit @air)
 }

@@ -3,7 +3,8 @@
 import shared_state { SharedState, Table, Tx, Visitor }
 import tasks
 import ./contraption {
-  BraceRefusal, Refusal, RemoveRefusal, UnbraceRefusal, braces_on, can_add, only_braces_change,
+  BraceRefusal, Refusal, RemoveRefusal, UnbraceRefusal, braces_on, can_add, can_remove,
+  only_braces_change,
 }
 import ./game { Game }
 import ./news { News, Notice }
@@ -79,6 +80,15 @@ pub fn State.add(edit self, plan: Plan, builder: Str) -> Int fails Refusal {
 
 // Returns how many braces the builder now has in hand.
 pub fn State.remove(edit self, number: Int, builder: Str) -> Int fails RemoveRefusal {
+  // A refusal changes nothing, and makes no news.
+  claim if fails { identical(self, old self) }
+  claim succeeds == can_remove(old @game.square.contraption.umbrellas, number, builder)
+  claim if succeeds {
+    umbrellas = @game.square.contraption.umbrellas
+    umbrellas == (old @game.square.contraption.umbrellas).filter(each => each.number != number)
+      and result + braces_on(umbrellas, builder) == 4
+  }
+
   @game.edit_value(game => game.remove(number, builder))
   @news.post(Notice {
     audience: :all_but(builder),
