@@ -48,3 +48,47 @@ README.md or NOTES.md allows each of these, but they could hurt a player. I saw 
 - 2,000 players at once, and floods of up to 2.1 million commands. In the floods a watcher still got
   a picture a second, and memory stayed under 4 MB.
 - I didn't try the limit of 10,000 credited names, which has tests.
+
+## 2027-01-06, a second review, at 01c290f
+I found no new bug. The code hasn't changed, so the one above is still open.
+
+### For the owner to decide
+README.md or NOTES.md allows each of these, but they could hurt a player. I saw each on the built
+server with a fast clock. Times of play are given as they'd be at the default tick.
+1. **One player can fill the square and leave newcomers nothing to build.** With `--seed 1`, add
+   `1 left up small`, `1 right out large`, `3 left out medium`, `2 left up large`, `3 right up small`,
+   `5 right out large`, `6 left up medium` and `5 left up small`. Put one brace on each of the nine
+   joints, which takes three friends or one player under three names, and quit. In some seven hours
+   of play nothing snapped, and the absent builder reached 1,744 credits. A newcomer then tried all
+   162 possible plans, and each was refused. Braces were settled as never lapsing, but this follows.
+2. **A clean forecast can be well short, for a very ordinary plan.** Add `1 left down large`,
+   `1 right down large` and `2 left down large`. `forecast` gives 556/698 for umbrella 2, and nothing
+   "at risk". With each of the seeds 1 to 8, it snapped in a downpour within ten minutes, at loads of
+   587 to 671, and twice with no wind. It had rusted, but was still stronger than 556. README.md and
+   `help` do warn that real loads can exceed a forecast.
+3. **`add` accepts an umbrella that no rain reaches, with no warning.** After the suggested
+   `add 1 left down large`, `add 2 right down small` gets "It needs 8 drops to open." It sits under
+   the town's canopy. Braced, it was still at 0/8 after seven hours and all 15 kinds of weather.
+   Unbraced, it rusted off without opening.
+4. **The limit of 10,000 names can strand braces.** A player put three on the mast, earned no credit
+   and left. Once 10,000 others had credits, that name was turned away, so nobody could take them
+   off. A builder with no credit yet was asked "What name have you built under?" on giving just that
+   name, and got in only once their umbrella had earned one. Friends are unlikely to reach the limit.
+5. **Someone who takes my name can keep me out of it,** just by staying connected and silent. I get
+   "ann is here already."
+
+### What I tried, on the built server
+- What the first review didn't model. Three players sent 35,045 random commands in two games of about
+  87,000 ticks each. A model followed every drop, pedestrian and point of rust from the same seed.
+  Every picture agreed to the character, and so did the replies, loads, credits and the news of
+  weather, openings and snaps. That covered 491 snaps, 34,931 arrivals and 101 refusals of an
+  `unbrace` that would snap a joint. I wrote the model after reading the code, so it could share a
+  misreading of the rules.
+- 10,000 names that each earned a credit. The limit held, `scores` took about 2 ms, and memory was
+  under 10 MB whenever I looked.
+- Odd values of `--tick`, `--seed` and `--listen`, IPv6, and a port that's in use.
+- Names that look like HTTP or like commands, a command typed a byte at a time amid news, half a line
+  while watching, `watch` twice, and a command after `quit` or cut off by a hang-up.
+- 3,000 connections reset while joining or playing, which left no name in use, and 500 returns
+  straight after `quit`.
+- A server paused for 70 seconds. It kept its players, and went on with no rush of ticks.
