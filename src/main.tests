@@ -759,3 +759,92 @@ test "if a builder removes as another builds on it or braces it, just one of the
     expect (figures("ann") == ["100/1100"]) == is_down
   })
 }
+
+// Ann and Bo are in a new game and have read all their news. The first tick is a minute away.
+fn with_ann_and_bo(scenario: fn()) {
+  scenarios.run(
+    () => serve(game.new(1), talk.options, 1m),
+    () => {
+      gather(["ann", "bo"])
+      scenario()
+    },
+  )
+}
+
+test "a builder hears that a number was freed before they're given it" with scenarios {
+  with_ann_and_bo(() => {
+    _ = ask("ann", "add 1 left down large")
+    wait(1m)
+    expect receive("bo") == "* ann fixes umbrella 2 to the left tip of 1.\n"
+
+    _ = ask("ann", "remove 2")
+    expect ask("bo", "add 1 right up small")
+      == "* ann takes down umbrella 2. | Umbrella 2 is yours. It needs 8 drops to open."
+
+    wait(1m)
+    expect receive("bo") == ""
+    expect receive("ann") == "* bo fixes umbrella 2 to the right tip of 1.\n"
+  })
+}
+
+test "a refusal comes after the news that explains it" with scenarios {
+  with_ann_and_bo(() => {
+    _ = ask("ann", "add 1 left down large")
+    expect ask("bo", "add 1 left up small")
+      == "* ann fixes umbrella 2 to the left tip of 1. | That rib tip already holds umbrella 2."
+    expect ask("bo", "brace 2") == "Braced umbrella 2. Braces in hand: 3."
+    expect ask("ann", "remove 2")
+      == "* bo braces umbrella 2. | Umbrella 2 is braced by bo, who has to unbrace it first."
+  })
+}
+
+test "joints, who and quit come after the earlier news too" with scenarios {
+  with_ann_and_bo(() => {
+    _ = ask("ann", "brace 1")
+    expect ask("bo", "joints")
+      == "* ann braces umbrella 1. | 1 mast the town load 110/1400 balanced 0 drops"
+
+    join("cy")
+    expect ask("bo", "who") == "* cy drops in. | In the square: ann, bo, cy."
+
+    _ = ask("ann", "unbrace 1")
+    last = write_bytes("bo", "quit\n", 1s)
+    expect last.bytes() == "* ann unbraces umbrella 1.\nStay dry.\n" and last.is_closed()
+  })
+}
+
+test "a player whose line is too long gets their news before they're sent away" with scenarios {
+  with_ann_and_bo(() => {
+    _ = ask("ann", "brace 1")
+    last = write_bytes("bo", "x".repeat(300), 1s)
+    expect last.bytes() == "* ann braces umbrella 1.\nThat line is too long.\n" and last.is_closed()
+  })
+}
+
+test "a player gets their news before the square closes" with scenarios {
+  with_ann_and_bo(() => {
+    _ = ask("ann", "quit")
+    since = checkpoint()
+    send_sigterm()
+    expect since.exit_codes() == [0]
+    expect receive("bo") == "* ann leaves.\nThe square is closing.\n"
+  })
+}
+
+test "if one builder removes as another adds, the order of the lines says who was first"
+    with scenarios {
+  var turns = [("ann", "remove 2"), ("bo", "add 1 right up small")]
+  is_bo_first = each(false, true)
+  if is_bo_first { turns.reverse() }
+  with_ann_and_bo(() => {
+    _ = ask("ann", "add 1 left down large")
+    _ = news("bo")
+    replies = simulate(only: [], () => tasks.map(turns, ((name, line)) => send(name, "{line}\n")))
+    wait(1m)
+
+    heard = replies[if is_bo_first { 0 } else { 1 }] + receive("bo")
+    removal = "* ann takes down umbrella 2.\n"
+    expect heard == "{removal}Umbrella 2 is yours. It needs 8 drops to open.\n"
+      or heard == "Umbrella 3 is yours. It needs 8 drops to open.\n{removal}"
+  })
+}
