@@ -44,7 +44,12 @@ fn main() {
   for player in players { player.add("add 1 left down large\n".bytes) }
   var winners = List<Int>()
   for at, player in players {
-    if ask(player, "who", "In the square").contains("is yours") { winners.push(at) }
+    heard = ask(player, "who", "In the square")
+    if heard.contains("is yours") {
+      winners.push(at)
+    } else if not heard.cut_text("already holds umbrella 2.").0.contains("fixes umbrella 2 ") {
+      panic("player{at} was refused the rib tip before hearing who took it")
+    }
   }
 
   [winner] = winners else panic("{winners.size} players got the same rib tip")
