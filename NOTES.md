@@ -20,6 +20,10 @@
 9. A forecast accepts just the plans that `add` would.
 10. `remove` itself takes down only the umbrella that it names, and only for its builder.
 11. A refused `remove` changes nothing.
+12. I never read a reply before the news of something that happened earlier, or after the news of
+    something that happened later. No notice lands in the middle of a reply.
+13. While I'm in the square, I get each notice that's meant for me exactly once and in order, unless
+    I'm told that I missed some.
 
 ## Other rules
 - A tick is half a second. In one, a drop falls a row and a pedestrian takes a step. The game goes
@@ -83,3 +87,7 @@
 - Someone who is turned away from a full server is told so, and those in the square play on.
 - News begins with `* `. A player who falls more than 1,000 notices behind is told that they missed
   some.
+- `quit` takes me out of the square at once, even if I have yet to read its reply.
+- When the server ends my connection, for a line that's too long or unfinished or because it's
+  closing, I first get the news that's waiting. If I hang up, I don't. Nobody is told that the others
+  leave when the square closes.

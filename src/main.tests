@@ -821,6 +821,39 @@ test "a player whose line is too long gets their news before they're sent away" 
   })
 }
 
+test "a player who stalls in the middle of a line gets their news before they're cut off"
+    with scenarios {
+  with_still_game(game.new(1), () => {
+    gather(["ann", "bo"])
+    _ = send("bo", "add 1")
+    _ = ask("ann", "brace 1")
+    wait(1m)
+    last = write_bytes("bo", "", 1s)
+    expect last.bytes() == "* ann braces umbrella 1.\n" and last.is_closed()
+  })
+}
+
+test "when the square closes, nobody is told that the others leave" with scenarios {
+  with_ann_and_bo(() => {
+    send_sigterm()
+    for name in ["ann", "bo"] { expect receive(name) == "The square is closing.\n" }
+  })
+}
+
+test "up to 1,000 notices come before a reply, and a player is told if there were more"
+    with scenarios {
+  with_ann_and_bo(() => {
+    is_too_many = each(false, true)
+    if is_too_many { join("cy") }
+    _ = send("ann", "brace 1\nunbrace 1\n".repeat(500))
+
+    // Bo's own brace makes a notice too, which mustn't push out one that he's owed.
+    warning = if is_too_many { "* You missed some news.\n" } else { "" }
+    notices = "* ann braces umbrella 1.\n* ann unbraces umbrella 1.\n".repeat(500)
+    expect send("bo", "brace 1\n") == "{warning}{notices}Braced umbrella 1. Braces in hand: 3.\n"
+  })
+}
+
 test "a player gets their news before the square closes" with scenarios {
   with_ann_and_bo(() => {
     _ = ask("ann", "quit")

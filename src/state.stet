@@ -18,7 +18,7 @@ const ticks_per_frame = 2
 
 pub shared port Shared = SharedState<State>
 
-// The connections are woken once a tick, and send all the news since the last. Waking them for each
+// The connections are woken once a tick, and send any news that's waiting. Waking them for each
 // notice would cost a write for every pair of players when a crowd arrives.
 pub const ticked = tasks.Notify.new()
 

@@ -1,4 +1,5 @@
 // Handles one connection: it asks for a name, and then answers each line and passes on the news.
+import cost
 import net
 import shared_state
 import tasks
@@ -35,13 +36,21 @@ fn Player.is_behind(self) -> Bool {
 // Returns what the player has yet to be sent. A slow watcher skips to the latest picture, and the
 // news comes after it so as not to be scrolled away at once.
 fn Player.catch_up(edit self) -> Text {
-  (text, place, frame) = shared_state.read(Shared, state => {
-    picture = if @wants_frame(state) { report.look(state.game.value) } else { "" }
-    (picture + state.news.since(@place_in_news, @name), state.news.end(), state.frame())
+  (picture, frame) = shared_state.read(Shared, state => {
+    (if @wants_frame(state) { report.look(state.game.value) } else { "" }, state.frame())
+  })
+
+  @last_frame = if @is_watching { frame } else { none }
+  picture + @take_news()
+}
+
+// Returns the news that the player has yet to be sent, and counts it as sent.
+fn Player.take_news(edit self) -> Text {
+  (text, place) = shared_state.read(Shared, state => {
+    (state.news.since(@place_in_news, @name), state.news.end())
   })
 
   @place_in_news = place
-  @last_frame = if @is_watching { frame } else { none }
   text
 }
 
@@ -55,24 +64,56 @@ pub fn handle_connection(edit connection: listener.Connection) {
   loop {
     connection.send(player.catch_up())
     connection.mark_idle()  // A shutdown doesn't wait for a connection that is between requests.
-    line =
-      connection.read_line_or(max_line_size, state.ticked, () => player.is_behind()) else continue
-
-    player.is_watching = false
-    if line.trim().is_empty() { continue }
-
-    request = command.parse(line) catch e {
-      connection.send(match e {
-        :unknown_command => "I don't follow. Type help for the commands.\n"
-        :malformed(usage) => "Try: {usage}\n"
-      })
-
-      continue
+    input = connection.read_line_or(
+      max_line_size,
+      state.ticked,
+      () => player.is_behind(),
+    ) catch reason {
+      player.send_away(edit connection, reason)
+      fail reason
     }
 
-    connection.send(player.answer(request))
-    if request is :quit { return }
+    (text, has_quit) = player.respond(input else continue)
+    if has_quit {
+      _ = take player  // They leave before the send can wait, or they'd miss any news meanwhile.
+      return connection.send(text)
+    }
+
+    connection.send(text)
   }
+}
+
+// Carries out a line. Returns the earlier news followed by the reply, and whether it was `quit`.
+fn Player.respond(edit self, line: [u8]) -> (Text, Bool) {
+  // Other tasks only run during a wait, so nothing can happen between the news and the command.
+  claim cost.wait_time() <= 0s
+
+  @is_watching = false
+  earlier = @take_news()
+  if line.trim().is_empty() { return (earlier, false) }
+
+  request = command.parse(line) catch e {
+    hint = match e {
+      :unknown_command => "I don't follow. Type help for the commands.\n"
+      :malformed(usage) => "Try: {usage}\n"
+    }
+
+    return (earlier + hint, false)
+  }
+
+  (earlier + @answer(request), request is :quit)
+}
+
+// If it's the server that ends a connection, the player gets their last news before any goodbye.
+fn Player.send_away(take self, edit connection: listener.Connection, reason: listener.EndReason) {
+  if reason is not (:too_long | :idle | :draining) { return }
+  last_news = @take_news()
+
+  // Everyone leaves when the square closes, so that isn't news.
+  if reason is :draining { @cancel_cleanup() } else { _ = take self }
+  connection.send(last_news)
+  connection.flush()
+  connection.mark_idle()
 }
 
 fn Player.answer(edit self, request: Command) -> Text {
