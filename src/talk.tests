@@ -220,12 +220,13 @@ test "players who all type at once read the same story as one who only listens" 
 
 test "however far behind a player is when they quit, they hear just what happened before they left"
     with scenarios {
-  pictures = 50 * each(0..6)
+  // A send waits once 64 KB is unread. After 99 and 78 of these, that's partway through "Stay dry."
+  backlog = "look\n".repeat(each(0, 50, 99, 100, 150, 200, 250)) + "who\n".repeat(each(0, 78))
   scenarios.run(
     () => serve(),
     () => {
       for name in ["ann", "bo"] { join(name) }
-      _ = write_bytes("bo", "look\n".repeat(pictures) + "quit\n", 0s)
+      _ = write_bytes("bo", "{backlog}quit\n", 0s)
       wait(1s)
       has_left = send("ann", "brace 1\n").contains("* bo leaves.\nBraced umbrella 1.")
 
