@@ -1,9 +1,9 @@
 import ./helpers { add_anything, game_in }
 import ./load
 
-// A new game in which this many names have a credit each. They're builder0, builder1 and so on.
-pub fn with_credited_names(count: Int) -> Game {
-  var game = new(1), pedestrian = Pedestrian("a poet", 35, 36)
+// A game in which this many names have a credit each. They're builder0, builder1 and so on.
+pub fn with_credited_names(count: Int, take game: Game = new(1)) -> Game {
+  var pedestrian = Pedestrian("a poet", 35, 36)
   canopies =
     List.filled_by(count, at => Umbrella { ..umbrella.on_the_mast(), builder: "builder{at}" })
   pedestrian.walk([], canopies, 0)

@@ -3,6 +3,7 @@ import tasks
 import server/scenarios { checkpoint, close, send_sigterm, wait, write_bytes }
 import ./contraption
 import ./game
+import ./umbrella { Plan }
 
 fn with_server(scenario: fn()) {
   scenarios.run(main, settings: ["--listen", "127.0.0.1:8090", "--seed", "1"], scenario)
@@ -879,5 +880,67 @@ test "if one builder removes as another adds, the order of the lines says who wa
     removal = "* ann takes down umbrella 2.\n"
     expect heard == "{removal}Umbrella 2 is yours. It needs 8 drops to open.\n"
       or heard == "Umbrella 3 is yours. It needs 8 drops to open.\n{removal}"
+  })
+}
+
+const list_is_full = "The list of builders is full. What name have you built under?"
+
+// Plays with these umbrellas, once 10,000 other names have credits. The first tick is a minute
+// away.
+fn with_full_list(standing: contraption.Contraption, scenario: fn()) {
+  start = game.with_credited_names(10_000, game.around(standing))
+  scenarios.run(() => serve(start, talk.options, 1m), scenario)
+}
+
+test "a full list lets in the owner of a brace, until they've taken the last one off"
+    with scenarios {
+  var mast = contraption.built_from([])
+  for _ in 0..3 { mast.brace(1, "bo") }
+  with_full_list(mast, () => {
+    join("bo")
+    for in_hand in 2..=4 {
+      expect ask("bo", "unbrace 1") == "Unbraced umbrella 1. Braces in hand: {in_hand}."
+      expect ask("other", "bo").ends_with("bo is here already. What else can we call you?")
+    }
+
+    _ = ask("bo", "quit")
+    expect ask("other", "bo") == list_is_full
+  })
+}
+
+test "a full list lets in the builder of a folded umbrella" with scenarios {
+  var branch = contraption.built_from([])
+  _ = branch.add(Plan { parent: 1, side: :right, pose: :up, model: :small }, "cy")
+  with_full_list(branch, () => {
+    _ = receive("caller")
+    expect ask("caller", "di") == list_is_full
+    expect ask("caller", "CY").contains("Welcome, cy.")
+    expect ask("caller", "remove 2") == "Took down umbrella 2. Braces in hand: 4."
+  })
+}
+
+test "a builder whom a full list lets in earns like any other" with scenarios {
+  start = game.with_credited_names(10_000, game.around(contraption.leftward_chain([:down])))
+  scenarios.run(
+    () => serve(start, talk.options, 500ms),
+    () => {
+      join("ann")
+      wait(2m)
+      heard = send("ann", "scores\n")
+      thanks = heard.count("* You kept ")
+      expect thanks > 1 and heard.ends_with("You have kept {thanks} pedestrians dry.\n")
+    },
+  )
+}
+
+test "a full list doesn't count an umbrella or a brace that has fallen" with scenarios {
+  var branch = contraption.built_from([("cy", 1, :right, :up)])
+  branch.brace(2, "bo")
+  contraption.rust_through(edit branch, 2)
+  with_full_list(branch, () => {
+    join("builder0")
+    wait(1m)  // That's one tick, so the wreck is still there.
+    expect receive("builder0").starts_with("* Crack! Umbrella 2 (cy's) snaps off")
+    for name in ["bo", "cy"] { expect ask(name, name).ends_with(list_is_full) }
   })
 }
