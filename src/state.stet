@@ -136,6 +136,24 @@ pub type JoinError = name_in_use | too_many_builders
 
 // Returns the new player's place in the news.
 pub fn State.join(edit self, name: Str, builder_limit: Int = max_builders) -> Int fails JoinError {
+  // A full list turns away just those who have nothing here.
+  claim (fails :name_in_use) == (old @players).has(name)
+  claim if not (old @players).has(name) {
+    umbrellas = old @game.square.contraption.umbrellas
+    succeeds
+      == ((old @game.credits).builder_count() < builder_limit
+        or (old @game.credits).of(name) > 0
+        or braces_on(umbrellas, name) > 0
+        or any each in umbrellas { each.builder == name })
+  }
+
+  // It never strands an umbrella or a brace, by keeping out the only one who can take it down.
+  claim if fails :too_many_builders {
+    @game.square.contraption.braces_in_hand(name) == 4 and every number: Int {
+      not can_remove(@game.square.contraption.umbrellas, number, name)
+    }
+  }
+
   if @players.has(name) { fail JoinError.name_in_use }
   if @game.credits.builder_count() >= builder_limit and @game.credits.of(name) == 0 {
     fail JoinError.too_many_builders
