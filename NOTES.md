@@ -24,6 +24,7 @@
     something that happened later. No notice lands in the middle of a reply.
 13. While I'm in the square, I get each notice that's meant for me exactly once and in order, unless
     I'm told that I missed some.
+14. A full list of builders never shuts me out of my own credits, umbrellas or braces.
 
 ## Other rules
 - A tick is half a second. In one, a drop falls a row and a pedestrian takes a step. The game goes
@@ -82,8 +83,10 @@
 - Names aren't private. Anyone may use one that isn't in the square just now, and gets its credits
   and its braces.
 - A player who has output waiting and reads none of it for a minute is disconnected.
-- Once 10,000 names have credits, only those names are let in. A newcomer is told why, and may try
-  another name on the same connection. Old names don't make way for new ones.
+- Once 10,000 names have credits, a name is let in only if it then has a credit, a standing umbrella
+  (open or folded) or a brace on a standing joint. It plays and earns like any other, so the list can
+  pass 10,000. Anyone else is told why, and may try another name on the same connection. A name that's
+  in the square is told that instead. Old names don't make way for new ones.
 - Someone who is turned away from a full server is told so, and those in the square play on.
 - News begins with `* `. A player who falls more than 1,000 notices behind is told that they missed
   some.

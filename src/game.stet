@@ -43,6 +43,12 @@ pub fn new(seed: Int) -> Game {
   }
 }
 
+// Whether a name has a credit, a standing umbrella or a brace on a standing joint.
+pub fn Game.has_stake(self, name: Str) -> Bool {
+  @credits.of(name) > 0
+    or @square.contraption.umbrellas.any(each => each.builder == name or each.braces.has(name))
+}
+
 pub fn Game.add(edit self, plan: Plan, builder: Str) -> Int fails Refusal {
   @square.add(plan, builder)
 }

@@ -11,7 +11,7 @@ import ./news { News, Notice }
 import ./report
 import ./umbrella { Plan, Umbrella }
 
-// Credits are never forgotten, so once this many names have some, no new name is let in.
+// Credits are never forgotten, so once this many names have some, a name needs a stake to get in.
 const max_builders = 10_000
 
 const ticks_per_frame = 2
@@ -155,7 +155,7 @@ pub fn State.join(edit self, name: Str, builder_limit: Int = max_builders) -> In
   }
 
   if @players.has(name) { fail JoinError.name_in_use }
-  if @game.credits.builder_count() >= builder_limit and @game.credits.of(name) == 0 {
+  if @game.credits.builder_count() >= builder_limit and not @game.has_stake(name) {
     fail JoinError.too_many_builders
   }
 
@@ -171,7 +171,7 @@ pub fn State.leave(edit self, name: Str) {
 
 pub fn State.player_names(self) -> List<Text> { @players.keys().sorted() }
 
-test "once enough builders have credits, only they are let in" {
+test "once enough builders have credits, they are let in and a newcomer isn't" {
   var state = State { game: Frozen.of(game.new(1)) }, tx = Tx.for_test()
   _ = state.add(Plan { parent: 1, side: :left, pose: :down, model: :large }, "ann")
   _ = state.join("bo", builder_limit: 1)
