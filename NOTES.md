@@ -1,10 +1,7 @@
 # Notes
 
 ## Open questions
-- Should someone else's brace stop me from removing my umbrella? The ticket only returns my own
-  braces, and says that `remove` isn't a fall, so by rule 8 it can't take anyone else's off. It's
-  refused. Braces never lapse, so a friend who braces my umbrella and leaves keeps it up until they
-  come back or it falls. Giving their brace back instead would need a change to rule 8.
+None.
 
 ## Rules that must always hold
 1. Every drop that has fallen is on a canopy, in the air or on the ground, and the counts add up.
@@ -42,9 +39,9 @@
   strength. Earlier rust stays under a brace. The mast doesn't rust, but it snaps like any other
   joint.
 - `remove` is refused if there's no such umbrella, then if it isn't mine, then if it holds another,
-  even a folded one of mine (rules 3 and 10), and then if its joint has anyone else's brace (rule 8).
-  The refusal names the older umbrella that it holds, or the owner of the oldest such brace. It's
-  never refused for what it does to the loads, which the next tick judges.
+  even a folded one of mine (rules 3 and 10), and then if its joint has anyone else's brace, even
+  while they're away (rule 8). The refusal names the older umbrella that it holds, or the owner of the
+  oldest such brace. It's never refused for what it does to the loads, which the next tick judges.
 - An umbrella that's removed spills its water into the air, as one that falls does (rule 1), and
   leaves no wreck. My braces on its joint return to my hand. I keep my credits, and stay a helper of
   anyone whom it has sheltered.
