@@ -1,5 +1,4 @@
 // Handles one connection: it asks for a name, and then answers each line and passes on the news.
-import cost
 import net
 import shared_state
 import tasks
@@ -85,12 +84,8 @@ pub fn handle_connection(edit connection: listener.Connection) {
 
 // Carries out a line. Returns the earlier news followed by the reply, and whether it was `quit`.
 fn Player.respond(edit self, line: [u8]) -> (Text, Bool) {
-  // Other tasks only run during a wait, so nothing can happen between the news and the command.
-  claim cost.wait_time() <= 0s
-
   @is_watching = false
-  earlier = @take_news()
-  if line.trim().is_empty() { return (earlier, false) }
+  if line.trim().is_empty() { return ("", false) }
 
   request = command.parse(line) catch e {
     hint = match e {
@@ -98,10 +93,16 @@ fn Player.respond(edit self, line: [u8]) -> (Text, Bool) {
       :malformed(usage) => "Try: {usage}\n"
     }
 
-    return (earlier + hint, false)
+    return (@take_news() + hint, false)
   }
 
-  (earlier + @answer(request), request is :quit)
+  (@news_then(player => player.answer(request)), request is :quit)
+}
+
+// Other tasks only run during a wait, and `reply` can't wait, so nothing happens between the two.
+fn Player.news_then(edit self, reply: nonblocking fn(edit Player) -> Text) -> Text {
+  earlier = @take_news()
+  earlier + reply(edit self)
 }
 
 // If it's the server that ends a connection, the player gets their last news before any goodbye.
