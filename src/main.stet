@@ -22,17 +22,22 @@ data Options is cli.Cli {
 fn main() {
   Options { listen: address, seed, tick } = cli.read<Options>("umbrella")
   with Shared = state.new(seed else Random.below(Int.max_value())) {
-    has_listened = listener.serve(
-      address.host,
-      address.port,
-      talk.options,
-      port => Console.line("listening on {address.line_with_port(port)}"),
-      connection => talk.handle_connection(edit connection),
-      talk.send_goodbye,
-      background: () => run_clock(tick),
-    )
-    if not has_listened { tasks.quit(1) }
+    serve(address, talk.options, tick)
   }
+}
+
+// Runs the clock and talks to players, until the server is shut down.
+pub fn serve(address: net.Address, options: listener.Options, tick: Duration) {
+  has_listened = listener.serve(
+    address.host,
+    address.port,
+    options,
+    port => Console.line("listening on {address.line_with_port(port)}"),
+    connection => talk.handle_connection(edit connection),
+    talk.send_goodbye,
+    background: () => run_clock(tick),
+  )
+  if not has_listened { tasks.quit(1) }
 }
 
 // A tick that panics changes nothing, so the next would panic too. It's left to end the server.

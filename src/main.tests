@@ -1,26 +1,18 @@
-// These tests run the real main on a simulated network and clock.
+// These tests run the real server on a simulated network and clock.
 import tasks
-import server/scenarios { checkpoint, close, send_sigterm, wait, write_bytes }
+import server/scenarios { checkpoint, close, send_sigterm, wait }
 import ./contraption
 import ./game
+import ./report
+import ./scenes/server {
+  ask, figures, gather, is_closed, join, news, play, receive, send, send_last, send_without_reading,
+}
 import ./umbrella { Plan }
 
-fn with_server(scenario: fn()) {
-  scenarios.run(main, settings: ["--listen", "127.0.0.1:8090", "--seed", "1"], scenario)
-}
+with scenarios, Shared = state.new(1)
 
-// Sends text on the named connection, which stays open, and returns what arrives within a second.
-fn send(connection: Str, text: Str) -> Text {
-  write_bytes(connection, text, 1s).bytes().utf8_lossy()
-}
-
-fn receive(connection: Str) -> Text { send(connection, "") }
-
-// Connects as `name`, on a connection that's called the same.
-fn join(name: Str) { expect send(name, "{name}\n").contains("Welcome, {name}.") }
-
-test "a name is held until its player leaves" with scenarios {
-  with_server(() => {
+test "a name is held until its player leaves" {
+  play(() => {
     join("ann")
     expect send("other", "ANN\r\n").ends_with("ann is here already. What else can we call you?\n")
     expect send("other", "bo\r\n").contains("Welcome, bo.")
@@ -33,50 +25,23 @@ test "a name is held until its player leaves" with scenarios {
   })
 }
 
-test "of players who ask for one name at once, one gets it" with scenarios {
-  with_server(() => {
+test "of players who ask for one name at once, one gets it" {
+  play(() => {
     replies = simulate(only: [], () => tasks.map_index(3, i => send("client-{i}", "ann\n")))
     expect replies.count(reply => reply.contains("Welcome, ann.")) == 1
   })
 }
 
-fn with_credited_names(count: Int, scenario: fn()) {
-  scenarios.run(() => serve(game.with_credited_names(count), talk.options), scenario)
-}
-
-fn with_room_for(players: Int, scenario: fn()) {
-  options = listener.Options { ..talk.options, max_connections: players }
-  scenarios.run(() => serve(game.new(1), options), scenario)
-}
-
-// Talks to players as main does, but with a test's own game, options and clock.
-fn serve(start: game.Game, options: listener.Options, tick: Duration? = none) -> u8 {
-  with Shared = state.starting_from(start) {
-    expect listener.serve(
-      "127.0.0.1",
-      scenarios.port,
-      options,
-      _ => {},
-      connection => talk.handle_connection(edit connection),
-      talk.send_goodbye,
-      background: () => if tick is some(period) { run_clock(period) },
-    )
-  }
-
-  0
-}
-
-test "a new name is let in while 9,999 have credits" with scenarios {
-  with_credited_names(9_999, () => {
+test "a new name is let in while 9,999 have credits" {
+  play(game.with_credited_names(9_999), tick: forever, () => {
     // Being in the square doesn't put a name on the list.
     join("ann")
     join("bo")
   })
 }
 
-test "once 10,000 names have credits, a newcomer is told so, and may try one of those"
-    with scenarios {
-  with_credited_names(each(10_000, 10_001), () => {
+test "once 10,000 names have credits, a newcomer is told so, and may try one of those" {
+  play(game.with_credited_names(each(10_000, 10_001)), tick: forever, () => {
     refusal = "The list of builders is full. What name have you built under?\n"
     expect send("newcomer", "") == "The Branching Umbrella. It's raining. What's your name?\n"
     expect send("newcomer", "ann\n") == refusal
@@ -88,15 +53,13 @@ test "once 10,000 names have credits, a newcomer is told so, and may try one of 
   })
 }
 
-test "someone who is turned away from a full server is told so, and the others play on"
-    with scenarios {
-  with_room_for(2, () => {
+test "someone who is turned away from a full server is told so, and the others play on" {
+  play(tick: forever, max_connections: 2, () => {
     join("ann")
     join("bo")
     wait(each(0s, 2m))  // Players who only listen keep their places too.
 
-    refused = write_bytes("cy", each("", "cy\n"), 1s)
-    expect refused.bytes() == "The square is full. Try again later.\n" and refused.is_closed()
+    expect send_last("cy", each("", "cy\n")) == "The square is full. Try again later.\n"
     expect send("ann", "add 1 left\n").contains("Umbrella 2 is yours.")
     expect send("bo", "who\n").contains("In the square: ann, bo.\n")
 
@@ -107,36 +70,30 @@ test "someone who is turned away from a full server is told so, and the others p
   })
 }
 
-test "a typo is forgiven, but a bad name or an endless line ends the connection" with scenarios {
-  with_server(() => {
+test "a typo is forgiven, but a bad name or an endless line ends the connection" {
+  play(() => {
     join("ann")
     expect send("ann", "\ndance\n") == "I don't follow. Type help for the commands.\n"
 
-    stranger = write_bytes("stranger", "EHLO example\nwho\n", 1s)
-    expect stranger.bytes().ends_with("letters (a to z) or digits.\n") and stranger.is_closed()
+    expect send_last("stranger", "EHLO example\nwho\n").ends_with("letters (a to z) or digits.\n")
 
-    endless = write_bytes("ann", "x".repeat(300), 1s)
-    expect endless.bytes() == "That line is too long.\n" and endless.is_closed()
+    expect send_last("ann", "x".repeat(300)) == "That line is too long.\n"
   })
 }
 
-test "a line may have 256 bytes and a name 16, and no more" with scenarios {
-  with_server(() => {
+test "a line may have 256 bytes and a name 16, and no more" {
+  play(() => {
     name = "a".repeat(16)
     join(name)
     ending = each("\n", "\r\n")
     expect send(name, "who".pad_end(256) + ending) == "In the square: {name}.\n"
 
-    refused = write_bytes(name, "who".pad_end(257) + ending, 1s)
-    expect refused.bytes() == "That line is too long.\n" and refused.is_closed()
+    expect send_last(name, "who".pad_end(257) + ending) == "That line is too long.\n"
   })
 }
 
-// Reads all that's waiting on a connection, and returns whether the server has closed it.
-fn is_closed(connection: Str) -> Bool { write_bytes(connection, "", 1s).is_closed() }
-
-test "a minute's silence in place of a name ends the connection" with scenarios {
-  with_server(() => {
+test "a minute's silence in place of a name ends the connection" {
+  play(() => {
     _ = send("stranger", each("", "an"))
     wait(57s)
     expect not is_closed("stranger")
@@ -145,9 +102,8 @@ test "a minute's silence in place of a name ends the connection" with scenarios 
   })
 }
 
-test "a minute's silence in the middle of a line ends the connection, and frees the name"
-    with scenarios {
-  with_server(() => {
+test "a minute's silence in the middle of a line ends the connection, and frees the name" {
+  play(() => {
     join("ann")
     _ = send("ann", each("who\n", "watch\n"))
     _ = send("ann", "add 1 left")
@@ -163,8 +119,8 @@ test "a minute's silence in the middle of a line ends the connection, and frees 
   })
 }
 
-test "a player may only listen, for as long as they like" with scenarios {
-  with_server(() => {
+test "a player may only listen, for as long as they like" {
+  play(() => {
     join("ann")
     wait(15m)
     expect receive("ann").starts_with("* Now it's ")
@@ -172,8 +128,8 @@ test "a player may only listen, for as long as they like" with scenarios {
   })
 }
 
-test "help names every command" with scenarios {
-  with_server(() => {
+test "help names every command" {
+  play(() => {
     join("ann")
     help = send("ann", "help\n")
     for word in [
@@ -185,8 +141,8 @@ test "help names every command" with scenarios {
   })
 }
 
-test "help says to build beyond the town's shelter" with scenarios {
-  with_server(() => {
+test "help says to build beyond the town's shelter" {
+  play(() => {
     join("ann")
     expect send("ann", "help\n")
       .replace("\n", " ")
@@ -203,8 +159,8 @@ fn counts(picture: Str) -> List<Int> {
   line.words().filter_map(word => word.to_int())
 }
 
-test "look draws the square as the rain goes on, and the counts add up" with scenarios {
-  with_server(() => {
+test "look draws the square as the rain goes on, and the counts add up" {
+  play(() => {
     join("ann")
     wait(20s)
     picture = send("ann", "look\n")
@@ -217,8 +173,8 @@ test "look draws the square as the rain goes on, and the counts add up" with sce
   })
 }
 
-test "an umbrella is added folded, and the rain opens it" with scenarios {
-  with_server(() => {
+test "an umbrella is added folded, and the rain opens it" {
+  play(() => {
     join("ann")
     expect send("ann", "add 1 left down large\n")
       == "Umbrella 2 is yours. It needs 16 drops to open.\n"
@@ -233,8 +189,8 @@ test "an umbrella is added folded, and the rain opens it" with scenarios {
   })
 }
 
-test "a builder is told why a plan is refused" with scenarios {
-  with_server(() => {
+test "a builder is told why a plan is refused" {
+  play(() => {
     join("ann")
     _ = send("ann", "add 1 left down\n")
     for (line, reply) in [
@@ -249,8 +205,8 @@ test "a builder is told why a plan is refused" with scenarios {
   })
 }
 
-test "of builders who want one rib tip at once, one gets it" with scenarios {
-  with_server(() => {
+test "of builders who want one rib tip at once, one gets it" {
+  play(() => {
     names = ["ann", "bo", "cy"]
     for name in names { join(name) }
     replies = simulate(only: [], () => tasks.map(names, name => send(name, "add 1 left\n")))
@@ -259,8 +215,8 @@ test "of builders who want one rib tip at once, one gets it" with scenarios {
   })
 }
 
-test "players hear what the others do" with scenarios {
-  with_server(() => {
+test "players hear what the others do" {
+  play(() => {
     join("ann")
     join("bo")
     expect send("bo", "add 1 right\n") == "Umbrella 2 is yours. It needs 12 drops to open.\n"
@@ -276,8 +232,8 @@ test "players hear what the others do" with scenarios {
   })
 }
 
-test "a newcomer is shown the square, and none of the old news" with scenarios {
-  with_server(() => {
+test "a newcomer is shown the square, and none of the old news" {
+  play(() => {
     join("ann")
     _ = send("ann", "add 1 right\n")
     greeting = send("bo", "bo\n")
@@ -293,8 +249,8 @@ fn build(plan: Str) -> Text {
   receive("ann")
 }
 
-test "a lopsided branch snaps, and leaves the rest standing" with scenarios {
-  with_server(() => {
+test "a lopsided branch snaps, and leaves the rest standing" {
+  play(() => {
     join("ann")
     for plan in ["1 left down large", "1 right out large", "3 right out large"] {
       expect not build(plan).contains("Crack!")
@@ -308,8 +264,8 @@ test "a lopsided branch snaps, and leaves the rest standing" with scenarios {
   })
 }
 
-test "with no counterweight the mast snaps, and the town starts again" with scenarios {
-  with_server(() => {
+test "with no counterweight the mast snaps, and the town starts again" {
+  play(() => {
     join("ann")
     expect not build("1 right out large").contains("Crack!")
     expect not build("2 right out large").contains("Crack!")
@@ -322,9 +278,8 @@ test "with no counterweight the mast snaps, and the town starts again" with scen
   })
 }
 
-test "a builder is credited for each pedestrian kept dry, and keeps that on coming back"
-    with scenarios {
-  with_server(() => {
+test "a builder is credited for each pedestrian kept dry, and keeps that on coming back" {
+  play(() => {
     join("bo")
     join("ann")
     _ = send("ann", "add 1 left down large\n")
@@ -341,8 +296,8 @@ test "a builder is credited for each pedestrian kept dry, and keeps that on comi
   })
 }
 
-test "watch sends a picture every second, until the next line" with scenarios {
-  with_server(() => {
+test "watch sends a picture every second, until the next line" {
+  play(() => {
     join("ann")
     expect send("ann", "watch\n").count(" drops = ") == 1
     wait(10s)
@@ -354,8 +309,8 @@ test "watch sends a picture every second, until the next line" with scenarios {
   })
 }
 
-test "a watcher hears each piece of news once" with scenarios {
-  with_server(() => {
+test "a watcher hears each piece of news once" {
+  play(() => {
     join("ann")
     _ = send("ann", "watch\n")
 
@@ -371,7 +326,7 @@ test "a watcher hears each piece of news once" with scenarios {
   })
 }
 
-test "--tick sets the pace of the game" with scenarios {
+test "--tick sets the pace of the game" {
   scenarios.run(main, settings: ["--listen", "127.0.0.1:8090", "--tick", "100ms"], () => {
     join("ann")
     before = counts(send("ann", "look\n"))[0]
@@ -380,10 +335,26 @@ test "--tick sets the pace of the game" with scenarios {
   })
 }
 
-test "a player who stops reading doesn't hold up the others" with scenarios {
-  with_server(() => {
+test "--seed picks the game, and a tick is half a second unless it's set" {
+  seed = each(1, 2)
+  var expected = game.new(seed)
+  for _ in 0..40 { _ = expected.tick() }
+
+  scenarios.run(main, settings: ["--listen", "127.0.0.1:8090", "--seed", "{seed}"], () => {
     join("ann")
-    _ = write_bytes("ann", "look\n".repeat(500), 0s)
+    wait(20s)
+    expect send("ann", "look\n") == report.look(expected)
+
+    since = checkpoint()
+    send_sigterm()
+    expect since.exit_codes() == [0]
+  })
+}
+
+test "a player who stops reading doesn't hold up the others" {
+  play(() => {
+    join("ann")
+    send_without_reading("ann", "look\n".repeat(500))
     join("bo")
     before = counts(send("bo", "look\n"))[0]
     wait(10s)
@@ -391,16 +362,15 @@ test "a player who stops reading doesn't hold up the others" with scenarios {
   })
 }
 
-test "quit says goodbye" with scenarios {
-  with_server(() => {
+test "quit says goodbye" {
+  play(() => {
     join("ann")
-    reply = write_bytes("ann", "quit\nwho\n", 1s)
-    expect reply.bytes() == "Stay dry.\n" and reply.is_closed()
+    expect send_last("ann", "quit\nwho\n") == "Stay dry.\n"
   })
 }
 
-test "a shutdown doesn't wait for an idle player" with scenarios {
-  with_server(() => {
+test "a shutdown doesn't wait for an idle player" {
+  play(() => {
     join("ann")
     since = checkpoint()
     send_sigterm()
@@ -411,33 +381,8 @@ test "a shutdown doesn't wait for an idle player" with scenarios {
   })
 }
 
-// Plays from this game, with the clock stopped.
-fn with_still_game(start: game.Game, scenario: fn()) {
-  scenarios.run(() => serve(start, talk.options), scenario)
-}
-
-// Sends a line, and returns what arrives on one line, with " | " between lines, and
-// single spaces within them.
-fn ask(name: Str, line: Str) -> Text {
-  send(name, "{line}\n").lines().map(each => each.words().list().join(" ")).join(" | ")
-}
-
-// Returns each joint's load and strength, as `joints` shows them.
-fn figures(name: Str) -> List<Text> {
-  ask(name, "joints").split_text(" load ").list()[1..].map(rest => copy rest.cut(' ').0)
-}
-
-// Joins, and reads the news of the others who do.
-fn gather(names: [Str]) {
-  for name in names { join(name) }
-  for name in names { _ = ask(name, "who") }
-}
-
-// Returns the news that's waiting. With the clock stopped, it takes a line to have it sent.
-fn news(name: Str) -> Text { ask(name, "") }
-
-test "anyone may brace a folded umbrella, which joints and look then show" with scenarios {
-  with_still_game(game.new(1), () => {
+test "anyone may brace a folded umbrella, which joints and look then show" {
+  play(tick: forever, () => {
     gather(["ann", "bo"])
     _ = ask("ann", "add 1 left down large")
     expect figures("ann") == ["262/1100", "50/700"]
@@ -450,8 +395,8 @@ test "anyone may brace a folded umbrella, which joints and look then show" with 
   })
 }
 
-test "a player is told why a brace is refused, and nobody else hears of it" with scenarios {
-  with_still_game(game.new(1), () => {
+test "a player is told why a brace is refused, and nobody else hears of it" {
+  play(tick: forever, () => {
     gather(["ann", "bo"])
     _ = ask("ann", "add 1 left down large")
     _ = ask("bo", "brace 2")
@@ -475,8 +420,8 @@ test "a player is told why a brace is refused, and nobody else hears of it" with
   })
 }
 
-test "of players who brace one joint at once, three do" with scenarios {
-  with_still_game(game.new(1), () => {
+test "of players who brace one joint at once, three do" {
+  play(tick: forever, () => {
     names = ["ann", "bo", "cy", "di", "ed"]
     gather(names)
     replies = simulate(only: [], () => tasks.map(names, name => ask(name, "brace 1")))
@@ -486,8 +431,8 @@ test "of players who brace one joint at once, three do" with scenarios {
   })
 }
 
-test "a brace stays on when its owner leaves, and only they can take it back" with scenarios {
-  with_still_game(game.new(1), () => {
+test "a brace stays on when its owner leaves, and only they can take it back" {
+  play(tick: forever, () => {
     join("ann")
     _ = ask("ann", "brace 1")
     _ = ask("ann", "quit")
@@ -505,8 +450,8 @@ test "a brace stays on when its owner leaves, and only they can take it back" wi
   })
 }
 
-test "a brace that's holding a joint up stays on" with scenarios {
-  with_still_game(game.around(contraption.rusty_branch()), () => {
+test "a brace that's holding a joint up stays on" {
+  play(game.around(contraption.rusty_branch()), tick: forever, () => {
     gather(["ann", "bo"])
     expect figures("ann") == ["857/1100", "465/600", "132/1000"]
     expect ask("ann", "unbrace 2") == "Umbrella 2 would snap off, at load 455/300."
@@ -515,10 +460,10 @@ test "a brace that's holding a joint up stays on" with scenarios {
   })
 }
 
-test "of two owners who unbrace at once, one is refused if the joint needs a brace" with scenarios {
+test "of two owners who unbrace at once, one is refused if the joint needs a brace" {
   var branch = contraption.rusty_branch()
   branch.brace(2, "bo")
-  with_still_game(game.around(branch), () => {
+  play(game.around(branch), tick: forever, () => {
     names = ["ann", "bo"]
     gather(names)
     replies = simulate(only: [], () => tasks.map(names, name => ask(name, "unbrace 2")))
@@ -527,31 +472,28 @@ test "of two owners who unbrace at once, one is refused if the joint needs a bra
   })
 }
 
-test "when a braced branch falls, its owners get their braces back, present or not" with scenarios {
-  scenarios.run(
-    () => serve(game.around(contraption.rusty_branch()), talk.options, 500ms),
-    () => {
-      gather(["ann", "bo", "cy"])
-      _ = ask("bo", "quit")
-      close("bo")
-      _ = ask("cy", "add 3 left up medium")
-      wait(1s)
+test "when a braced branch falls, its owners get their braces back, present or not" {
+  play(game.around(contraption.rusty_branch()), () => {
+    gather(["ann", "bo", "cy"])
+    _ = ask("bo", "quit")
+    close("bo")
+    _ = ask("cy", "add 3 left up medium")
+    wait(1s)
 
-      crack = "* Crack! Umbrella 2 (ann's) snaps off, at load 710/600. Down with it: 3, 4."
-      expect news("ann").ends_with("tip of 3. | {crack} | * You get 1 brace back.")
-      expect news("cy") == crack
+    crack = "* Crack! Umbrella 2 (ann's) snaps off, at load 710/600. Down with it: 3, 4."
+    expect news("ann").ends_with("tip of 3. | {crack} | * You get 1 brace back.")
+    expect news("cy") == crack
 
-      expect not ask("bo", "bo").contains("You get")
-      expect ask("bo", "forecast") == "1 storm 160/1100 | Braces in hand: 4."
-      expect ask("bo", "add 1 left").starts_with("Umbrella 2 is yours.")
-      expect figures("bo")[1] == "35/700"
-      expect ask("bo", "brace 1") == "Braced umbrella 1. Braces in hand: 3."
-    },
-  )
+    expect not ask("bo", "bo").contains("You get")
+    expect ask("bo", "forecast") == "1 storm 160/1100 | Braces in hand: 4."
+    expect ask("bo", "add 1 left").starts_with("Umbrella 2 is yours.")
+    expect figures("bo")[1] == "35/700"
+    expect ask("bo", "brace 1") == "Braced umbrella 1. Braces in hand: 3."
+  })
 }
 
-test "a bare mast can't be braced, and has nothing to forecast" with scenarios {
-  with_still_game(game.around(contraption.Contraption()), () => {
+test "a bare mast can't be braced, and has nothing to forecast" {
+  play(game.around(contraption.Contraption()), tick: forever, () => {
     join("ann")
     expect ask("ann", each("brace 1", "unbrace 1")) == "There's no umbrella 1."
     expect ask("ann", "forecast") == "The mast is bare. | Braces in hand: 4."
@@ -559,8 +501,8 @@ test "a bare mast can't be braced, and has nothing to forecast" with scenarios {
   })
 }
 
-test "a forecast names the owner of each brace, and is the same on coming back" with scenarios {
-  with_still_game(game.new(1), () => {
+test "a forecast names the owner of each brace, and is the same on coming back" {
+  play(tick: forever, () => {
     gather(["ann", "bo"])
     expect ask("ann", "forecast") == "1 storm 160/1100 | Braces in hand: 4."
 
@@ -579,15 +521,15 @@ test "a forecast names the owner of each brace, and is the same on coming back" 
   })
 }
 
-test "help says that real loads can exceed a forecast" with scenarios {
-  with_server(() => {
+test "help says that real loads can exceed a forecast" {
+  play(() => {
     join("ann")
     expect send("ann", "help\n").contains("Real loads can exceed a forecast.")
   })
 }
 
-test "a forecast of a plan changes nothing, and makes no news" with scenarios {
-  with_still_game(game.new(1), () => {
+test "a forecast of a plan changes nothing, and makes no news" {
+  play(tick: forever, () => {
     gather(["ann", "bo"])
     expect ask("ann", "forecast 1 left down large")
       == "1 storm 496/1100 | 2 storm 168/700 planned | Braces in hand: 4."
@@ -596,8 +538,8 @@ test "a forecast of a plan changes nothing, and makes no news" with scenarios {
   })
 }
 
-test "a forecast of a plan warns of the joints that it would put at risk" with scenarios {
-  with_still_game(game.around(contraption.leftward_chain([:down, :up])), () => {
+test "a forecast of a plan warns of the joints that it would put at risk" {
+  play(game.around(contraption.leftward_chain([:down, :up])), tick: forever, () => {
     join("ann")
     expect ask("ann", "forecast 3 left up large")
       == "1 storm 1567/1100 at risk | 2 storm 840/700 at risk | 3 storm 294/400"
@@ -605,8 +547,8 @@ test "a forecast of a plan warns of the joints that it would put at risk" with s
   })
 }
 
-test "a forecast of a plan that add would refuse gives only the refusal" with scenarios {
-  with_still_game(game.new(1), () => {
+test "a forecast of a plan that add would refuse gives only the refusal" {
+  play(tick: forever, () => {
     join("ann")
     _ = ask("ann", "add 1 left down")
     for (plan, reply) in [
@@ -621,8 +563,8 @@ test "a forecast of a plan that add would refuse gives only the refusal" with sc
   })
 }
 
-test "a builder takes down their own umbrella, and nobody else's" with scenarios {
-  with_still_game(game.new(1), () => {
+test "a builder takes down their own umbrella, and nobody else's" {
+  play(tick: forever, () => {
     gather(["ann", "bo"])
     empty_square = ask("ann", "look")
     _ = ask("ann", "add 1 left down large")
@@ -651,21 +593,21 @@ test "a builder takes down their own umbrella, and nobody else's" with scenarios
   })
 }
 
-test "a bare mast has nothing to take down" with scenarios {
-  with_still_game(game.around(contraption.Contraption()), () => {
+test "a bare mast has nothing to take down" {
+  play(game.around(contraption.Contraption()), tick: forever, () => {
     join("ann")
     expect ask("ann", "remove 1") == "There's no umbrella 1."
   })
 }
 
-test "remove lightens the joints below, and frees a number" with scenarios {
+test "remove lightens the joints below, and frees a number" {
   branches = contraption.built_from([
     ("ann", 1, :left, :down),
     ("ann", 2, :left, :up),
     ("bo", 1, :right, :down),
   ])
 
-  with_still_game(game.around(branches), () => {
+  play(game.around(branches), tick: forever, () => {
     gather(["ann", "bo"])
     expect figures("ann") == ["512/1100", "312/700", "50/400", "112/700"]
     expect ask("ann", "remove 3") == "Took down umbrella 3. Braces in hand: 4."
@@ -676,8 +618,8 @@ test "remove lightens the joints below, and frees a number" with scenarios {
   })
 }
 
-test "remove gives back the builder's braces on that joint, with no news of them" with scenarios {
-  with_still_game(game.new(1), () => {
+test "remove gives back the builder's braces on that joint, with no news of them" {
+  play(tick: forever, () => {
     join("ann")
     for line in ["add 1 left down large", "brace 2", "brace 2", "brace 1"] { _ = ask("ann", line) }
     expect ask("ann", "remove 2") == "Took down umbrella 2. Braces in hand: 3."
@@ -685,8 +627,8 @@ test "remove gives back the builder's braces on that joint, with no news of them
   })
 }
 
-test "a builder is told what keeps their umbrella up, and nobody else hears of it" with scenarios {
-  with_still_game(game.around(contraption.rusty_branch()), () => {
+test "a builder is told what keeps their umbrella up, and nobody else hears of it" {
+  play(game.around(contraption.rusty_branch()), tick: forever, () => {
     gather(["ann", "bo"])
     expect ask("ann", "remove 2") == "Umbrella 2 still holds umbrella 3."
     expect ask("ann", "remove 3") == "Umbrella 3 is braced by bo, who has to unbrace it first."
@@ -699,11 +641,10 @@ test "a builder is told what keeps their umbrella up, and nobody else hears of i
   })
 }
 
-test "a builder who comes back can remove, keeps their credits, and gets a new joint"
-    with scenarios {
+test "a builder who comes back can remove, keeps their credits, and gets a new joint" {
   var branch = contraption.leftward_chain([:down])
   for _ in 0..50 { branch.rust() }
-  with_still_game(game.with_credits(game.around(branch), "ann", 5), () => {
+  play(game.with_credits(game.around(branch), "ann", 5), tick: forever, () => {
     join("ann")
     _ = ask("ann", "quit")
     close("ann")
@@ -717,7 +658,7 @@ test "a builder who comes back can remove, keeps their credits, and gets a new j
   })
 }
 
-test "a counterweight can be removed, and the next tick judges the loads" with scenarios {
+test "a counterweight can be removed, and the next tick judges the loads" {
   branches = contraption.built_from([
     ("bo", 1, :right, :down),
     ("ann", 1, :left, :down),
@@ -725,25 +666,20 @@ test "a counterweight can be removed, and the next tick judges the loads" with s
     ("ann", 4, :left, :up),
   ])
 
-  scenarios.run(
-    () => serve(game.around(branches), talk.options, 10s),
-    () => {
-      gather(["ann", "bo"])
-      expect figures("bo")[0] == "987/1100"
-      expect ask("bo", "remove 2") == "Took down umbrella 2. Braces in hand: 4."
-      expect figures("bo")[0] == "1112/1100"
-      expect news("ann") == "* bo takes down umbrella 2."
+  play(game.around(branches), tick: 10s, () => {
+    gather(["ann", "bo"])
+    expect figures("bo")[0] == "987/1100"
+    expect ask("bo", "remove 2") == "Took down umbrella 2. Braces in hand: 4."
+    expect figures("bo")[0] == "1112/1100"
+    expect news("ann") == "* bo takes down umbrella 2."
 
-      wait(10s)
-      crack =
-        "* Crack! Umbrella 1 (the town's) snaps off, at load 1112/1100. Down with it: 3, 4, 5."
-      expect news("ann") == crack and news("bo") == crack
-    },
-  )
+    wait(10s)
+    crack = "* Crack! Umbrella 1 (the town's) snaps off, at load 1112/1100. Down with it: 3, 4, 5."
+    expect news("ann") == crack and news("bo") == crack
+  })
 }
 
-test "if a builder removes as another builds on it or braces it, just one of them succeeds"
-    with scenarios {
+test "if a builder removes as another builds on it or braces it, just one of them succeeds" {
   (line, success, refusal) = each(
     ("add 2 left", "Umbrella 3 is yours.", "Umbrella 2 still holds umbrella 3."),
     ("brace 2", "Braced umbrella 2.", "Umbrella 2 is braced by bo,"),
@@ -751,7 +687,7 @@ test "if a builder removes as another builds on it or braces it, just one of the
 
   var turns = [("ann", "remove 2"), ("bo", line)]
   if each(false, true) { turns.reverse() }
-  with_still_game(game.around(contraption.leftward_chain([:down])), () => {
+  play(game.around(contraption.leftward_chain([:down])), tick: forever, () => {
     gather(["ann", "bo"])
     heard = simulate(only: [], () => tasks.map(turns, ((name, text)) => ask(name, text))).join(" ")
     is_down = heard.contains("Took down umbrella 2.")
@@ -761,19 +697,9 @@ test "if a builder removes as another builds on it or braces it, just one of the
   })
 }
 
-// Ann and Bo are in a new game and have read all their news. The first tick is a minute away.
-fn with_ann_and_bo(scenario: fn()) {
-  scenarios.run(
-    () => serve(game.new(1), talk.options, 1m),
-    () => {
-      gather(["ann", "bo"])
-      scenario()
-    },
-  )
-}
-
-test "a builder hears that a number was freed before they're given it" with scenarios {
-  with_ann_and_bo(() => {
+test "a builder hears that a number was freed before they're given it" {
+  play(tick: 1m, () => {
+    gather(["ann", "bo"])
     _ = ask("ann", "add 1 left down large")
     wait(1m)
     expect receive("bo") == "* ann fixes umbrella 2 to the left tip of 1.\n"
@@ -788,8 +714,9 @@ test "a builder hears that a number was freed before they're given it" with scen
   })
 }
 
-test "a refusal comes after the news that explains it" with scenarios {
-  with_ann_and_bo(() => {
+test "a refusal comes after the news that explains it" {
+  play(tick: 1m, () => {
+    gather(["ann", "bo"])
     _ = ask("ann", "add 1 left down large")
     expect ask("bo", "add 1 left up small")
       == "* ann fixes umbrella 2 to the left tip of 1. | That rib tip already holds umbrella 2."
@@ -799,8 +726,9 @@ test "a refusal comes after the news that explains it" with scenarios {
   })
 }
 
-test "joints, who and quit come after the earlier news too" with scenarios {
-  with_ann_and_bo(() => {
+test "joints, who and quit come after the earlier news too" {
+  play(tick: 1m, () => {
+    gather(["ann", "bo"])
     _ = ask("ann", "brace 1")
     expect ask("bo", "joints")
       == "* ann braces umbrella 1. | 1 mast the town load 110/1400 balanced 0 drops"
@@ -809,41 +737,39 @@ test "joints, who and quit come after the earlier news too" with scenarios {
     expect ask("bo", "who") == "* cy drops in. | In the square: ann, bo, cy."
 
     _ = ask("ann", "unbrace 1")
-    last = write_bytes("bo", "quit\n", 1s)
-    expect last.bytes() == "* ann unbraces umbrella 1.\nStay dry.\n" and last.is_closed()
+    expect send_last("bo", "quit\n") == "* ann unbraces umbrella 1.\nStay dry.\n"
   })
 }
 
-test "a player whose line is too long gets their news before they're sent away" with scenarios {
-  with_ann_and_bo(() => {
+test "a player whose line is too long gets their news before they're sent away" {
+  play(tick: 1m, () => {
+    gather(["ann", "bo"])
     _ = ask("ann", "brace 1")
-    last = write_bytes("bo", "x".repeat(300), 1s)
-    expect last.bytes() == "* ann braces umbrella 1.\nThat line is too long.\n" and last.is_closed()
+    expect send_last("bo", "x".repeat(300)) == "* ann braces umbrella 1.\nThat line is too long.\n"
   })
 }
 
-test "a player who stalls in the middle of a line gets their news before they're cut off"
-    with scenarios {
-  with_still_game(game.new(1), () => {
+test "a player who stalls in the middle of a line gets their news before they're cut off" {
+  play(tick: forever, () => {
     gather(["ann", "bo"])
     _ = send("bo", "add 1")
     _ = ask("ann", "brace 1")
     wait(1m)
-    last = write_bytes("bo", "", 1s)
-    expect last.bytes() == "* ann braces umbrella 1.\n" and last.is_closed()
+    expect send_last("bo", "") == "* ann braces umbrella 1.\n"
   })
 }
 
-test "when the square closes, nobody is told that the others leave" with scenarios {
-  with_ann_and_bo(() => {
+test "when the square closes, nobody is told that the others leave" {
+  play(tick: 1m, () => {
+    gather(["ann", "bo"])
     send_sigterm()
     for name in ["ann", "bo"] { expect receive(name) == "The square is closing.\n" }
   })
 }
 
-test "up to 1,000 notices come before a reply, and a player is told if there were more"
-    with scenarios {
-  with_ann_and_bo(() => {
+test "up to 1,000 notices come before a reply, and a player is told if there were more" {
+  play(tick: 1m, () => {
+    gather(["ann", "bo"])
     is_too_many = each(false, true)
     if is_too_many { join("cy") }
     _ = send("ann", "brace 1\nunbrace 1\n".repeat(500))
@@ -855,8 +781,9 @@ test "up to 1,000 notices come before a reply, and a player is told if there wer
   })
 }
 
-test "a player gets their news before the square closes" with scenarios {
-  with_ann_and_bo(() => {
+test "a player gets their news before the square closes" {
+  play(tick: 1m, () => {
+    gather(["ann", "bo"])
     _ = ask("ann", "quit")
     since = checkpoint()
     send_sigterm()
@@ -865,12 +792,12 @@ test "a player gets their news before the square closes" with scenarios {
   })
 }
 
-test "if one builder removes as another adds, the order of the lines says who was first"
-    with scenarios {
+test "if one builder removes as another adds, the order of the lines says who was first" {
   var turns = [("ann", "remove 2"), ("bo", "add 1 right up small")]
   is_bo_first = each(false, true)
   if is_bo_first { turns.reverse() }
-  with_ann_and_bo(() => {
+  play(tick: 1m, () => {
+    gather(["ann", "bo"])
     _ = ask("ann", "add 1 left down large")
     _ = news("bo")
     replies = simulate(only: [], () => tasks.map(turns, ((name, line)) => send(name, "{line}\n")))
@@ -885,18 +812,10 @@ test "if one builder removes as another adds, the order of the lines says who wa
 
 const list_is_full = "The list of builders is full. What name have you built under?"
 
-// Plays with these umbrellas, once 10,000 other names have credits. The first tick is a minute
-// away.
-fn with_full_list(standing: contraption.Contraption, scenario: fn()) {
-  start = game.with_credited_names(10_000, game.around(standing))
-  scenarios.run(() => serve(start, talk.options, 1m), scenario)
-}
-
-test "a full list lets in the owner of a brace, until they've taken the last one off"
-    with scenarios {
+test "a full list lets in the owner of a brace, until they've taken the last one off" {
   var mast = contraption.built_from([])
   for _ in 0..3 { mast.brace(1, "bo") }
-  with_full_list(mast, () => {
+  play(game.with_credited_names(10_000, game.around(mast)), tick: 1m, () => {
     join("bo")
     for in_hand in 2..=4 {
       expect ask("bo", "unbrace 1") == "Unbraced umbrella 1. Braces in hand: {in_hand}."
@@ -908,10 +827,10 @@ test "a full list lets in the owner of a brace, until they've taken the last one
   })
 }
 
-test "a full list lets in the builder of a folded umbrella" with scenarios {
+test "a full list lets in the builder of a folded umbrella" {
   var branch = contraption.built_from([])
   _ = branch.add(Plan { parent: 1, side: :right, pose: :up, model: :small }, "cy")
-  with_full_list(branch, () => {
+  play(game.with_credited_names(10_000, game.around(branch)), tick: 1m, () => {
     _ = receive("caller")
     expect ask("caller", "di") == list_is_full
     expect ask("caller", "CY").contains("Welcome, cy.")
@@ -919,25 +838,22 @@ test "a full list lets in the builder of a folded umbrella" with scenarios {
   })
 }
 
-test "a builder whom a full list lets in earns like any other" with scenarios {
+test "a builder whom a full list lets in earns like any other" {
   start = game.with_credited_names(10_000, game.around(contraption.leftward_chain([:down])))
-  scenarios.run(
-    () => serve(start, talk.options, 500ms),
-    () => {
-      join("ann")
-      wait(2m)
-      heard = send("ann", "scores\n")
-      thanks = heard.count("* You kept ")
-      expect thanks > 1 and heard.ends_with("You have kept {thanks} pedestrians dry.\n")
-    },
-  )
+  play(start, () => {
+    join("ann")
+    wait(2m)
+    heard = send("ann", "scores\n")
+    thanks = heard.count("* You kept ")
+    expect thanks > 1 and heard.ends_with("You have kept {thanks} pedestrians dry.\n")
+  })
 }
 
-test "a full list doesn't count an umbrella or a brace that has fallen" with scenarios {
+test "a full list doesn't count an umbrella or a brace that has fallen" {
   var branch = contraption.built_from([("cy", 1, :right, :up)])
   branch.brace(2, "bo")
   contraption.rust_through(edit branch, 2)
-  with_full_list(branch, () => {
+  play(game.with_credited_names(10_000, game.around(branch)), tick: 1m, () => {
     join("builder0")
     wait(1m)  // That's one tick, so the wreck is still there.
     expect receive("builder0").starts_with("* Crack! Umbrella 2 (cy's) snaps off")

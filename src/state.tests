@@ -3,8 +3,9 @@ import ./contraption
 import ./helpers { add_anything }
 import ./shape { Pose, Side }
 
-pub fn starting_from(take game: Game) -> SharedState<State> {
-  shared_state.new(State { game: Frozen.of(game) }, State.visit_tables)
+// Replaces the game that the connections share.
+pub fn start_from(game: Game) {
+  shared_state.change(Shared, (state, _) => { state.game = Frozen.of(game) })
 }
 
 test "each event of a tick is in the news, and builders are thanked once for each credit" {

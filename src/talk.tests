@@ -1,33 +1,13 @@
 // These tests play at random, and compare all that each player reads with what happened.
 import random { Rng }
-import server/scenarios { close, wait, write_bytes }
+import server/scenarios { close, wait }
 import ./contraption
 import ./game { Game }
 import ./news { Notice }
+import ./scenes/server { join, pass_tick, play, receive, send, send_without_reading }
 import ./shape { Pose }
 
-// Serves the game with no clock, so that a test can tick it when it likes.
-fn serve() -> u8 {
-  expect listener.serve(
-    "127.0.0.1",
-    scenarios.port,
-    options,
-    _ => {},
-    connection => handle_connection(edit connection),
-    send_goodbye,
-  )
-
-  0
-}
-
-with Shared = state.starting_from(game.new(1))
-
-fn send(name: Str, text: Str) -> Text { write_bytes(name, text, 1s).bytes().utf8_lossy() }
-
-fn join(name: Str) {
-  expect send(name, "{name}\n")
-    .ends_with("Welcome, {name}. Type help, or try: add 1 left down large\n")
-}
+with scenarios, Shared = state.new(1)
 
 // A plain version of the news, in which each notice goes straight to the inboxes of those present.
 type Model { game: Game, inboxes: Map<Text, Text> = Map(), watchers: Set<Text> = Set() }
@@ -104,7 +84,7 @@ fn Model.enter(edit self, name: Str, line: Str) -> Text {
 fn Model.pass_ticks(edit self, count: Int) -> Text {
   is_picture_due = (@game.ticks + count) / 2 != @game.ticks / 2
   for _ in 0..count {
-    shared_state.change(Shared, (state, tx) => state.tick(edit tx))
+    pass_tick()
     for event in @game.tick() {
       @tell(report.notice(event))
       if event is :snapped(snap) {
@@ -116,7 +96,7 @@ fn Model.pass_ticks(edit self, count: Int) -> Text {
   var all_heard = ""
   for name in @inboxes.keys() {
     picture = if is_picture_due and @watchers.has(name) { report.look(@game) } else { "" }
-    heard = send(name, "")
+    heard = receive(name)
     expect heard == picture + replace(edit @inboxes[name], "")
     all_heard.add(heard)
   }
@@ -153,24 +133,20 @@ fn any_line(edit rng: Rng) -> Text {
 // Players seldom snap the mast, so this is the sure way to hear of the town's new umbrella.
 fn bare_mast() -> Game { game.around(contraption.Contraption()) }
 
-test "through a long game, each player reads just their own news, and all of it before a reply"
-    with scenarios, Shared = state.starting_from(bare_mast()) {
+test "through a long game, each player reads just their own news, and all of it before a reply" {
   var model = Model { game: bare_mast() }, rng = random.new(each(1, 2)), heard = ""
-  scenarios.run(
-    () => serve(),
-    () => {
-      for _ in 0..1500 {
-        name = ["ann", "bo", "cy"][rng.below(3)]
-        match rng.below(30) {
-          _ if not model.inboxes.has(name) => model.arrive(name)
-          0 => model.hang_up(name)
-          1..=2 => heard.add(model.pass_ticks(1))
-          3..=4 => heard.add(model.pass_ticks(rng.between(2, 60)))
-          else => heard.add(model.enter(name, any_line(edit rng)))
-        }
+  play(bare_mast(), tick: forever, () => {
+    for _ in 0..1500 {
+      name = ["ann", "bo", "cy"][rng.below(3)]
+      match rng.below(30) {
+        _ if not model.inboxes.has(name) => model.arrive(name)
+        0 => model.hang_up(name)
+        1..=2 => heard.add(model.pass_ticks(1))
+        3..=4 => heard.add(model.pass_ticks(rng.between(2, 60)))
+        else => heard.add(model.enter(name, any_line(edit rng)))
       }
-    },
-  )
+    }
+  })
 
   for kind in [
     " drops in.", " leaves.", " fixes ", " takes down ", " braces umbrella", " unbraces ",
@@ -196,43 +172,35 @@ fn story_of_the_mast(name: Str, heard: Str) -> List<Text> {
   story
 }
 
-test "players who all type at once read the same story as one who only listens" (seed: Int)
-    with scenarios {
+test "players who all type at once read the same story as one who only listens" (seed: Int) {
   names = ["ann", "bo", "cy"]
   lines = ["brace 1\n", "brace 1\n", "unbrace 1\n", "joints\n"]
   var rng = random.new(seed)
   bursts = names.map(_ => List.filled_by(12, _ => lines[rng.below(lines.size)]).join(""))
-  scenarios.run(
-    () => serve(),
-    () => {
-      join("di")
-      for name in names { join(name) }
-      heard = simulate(only: [], () => tasks.map_index(3, at => send(names[at], bursts[at])))
-      shared_state.change(Shared, (state, tx) => state.tick(edit tx))
+  play(tick: forever, () => {
+    join("di")
+    for name in names { join(name) }
+    heard = simulate(only: [], () => tasks.map_index(3, at => send(names[at], bursts[at])))
+    pass_tick()
 
-      story = story_of_the_mast("di", send("di", ""))
-      for at, name in names {
-        expect story_of_the_mast(name, heard[at] + send(name, "")) == story
-      }
-    },
-  )
+    story = story_of_the_mast("di", receive("di"))
+    for at, name in names {
+      expect story_of_the_mast(name, heard[at] + receive(name)) == story
+    }
+  })
 }
 
-test "however far behind a player is when they quit, they hear just what happened before they left"
-    with scenarios {
+test "however far behind a player is when they quit, they hear just what happened before they left" {
   // A send waits once 64 KB is unread. After 99 and 78 of these, that's partway through "Stay dry."
   backlog = "look\n".repeat(each(0, 50, 99, 100, 150, 200, 250)) + "who\n".repeat(each(0, 78))
-  scenarios.run(
-    () => serve(),
-    () => {
-      for name in ["ann", "bo"] { join(name) }
-      _ = write_bytes("bo", "{backlog}quit\n", 0s)
-      wait(1s)
-      has_left = send("ann", "brace 1\n").contains("* bo leaves.\nBraced umbrella 1.")
+  play(tick: forever, () => {
+    for name in ["ann", "bo"] { join(name) }
+    send_without_reading("bo", "{backlog}quit\n")
+    wait(1s)
+    has_left = send("ann", "brace 1\n").contains("* bo leaves.\nBraced umbrella 1.")
 
-      heard = send("bo", "")
-      expect heard.ends_with("Stay dry.\n")
-      expect heard.count("* ann braces umbrella 1.\n") == if has_left { 0 } else { 1 }
-    },
-  )
+    heard = receive("bo")
+    expect heard.ends_with("Stay dry.\n")
+    expect heard.count("* ann braces umbrella 1.\n") == if has_left { 0 } else { 1 }
+  })
 }
