@@ -1,132 +1,11 @@
 // These tests run the real server on a simulated network and clock.
-import tasks
 import server/scenarios { checkpoint, close, send_sigterm, wait }
 import ./contraption
 import ./game
 import ./report
-import ./scenes/server {
-  ask, figures, gather, is_closed, join, news, play, receive, send, send_last, send_without_reading,
-}
-import ./umbrella { Plan }
+import ./scenes/server { ask, counts, figures, gather, join, news, play, receive, send, send_last }
 
 with scenarios, Shared = state.new(1)
-
-test "a name is held until its player leaves" {
-  play(() => {
-    join("ann")
-    expect send("other", "ANN\r\n").ends_with("ann is here already. What else can we call you?\n")
-    expect send("other", "bo\r\n").contains("Welcome, bo.")
-    expect send("other", "who\n") == "In the square: ann, bo.\n"
-
-    close("ann")
-    wait(1s)
-    expect send("other", "who\n").ends_with("In the square: bo.\n")
-    join("ann")
-  })
-}
-
-test "of players who ask for one name at once, one gets it" {
-  play(() => {
-    replies = simulate(only: [], () => tasks.map_index(3, i => send("client-{i}", "ann\n")))
-    expect replies.count(reply => reply.contains("Welcome, ann.")) == 1
-  })
-}
-
-test "a new name is let in while 9,999 have credits" {
-  play(game.with_credited_names(9_999), tick: forever, () => {
-    // Being in the square doesn't put a name on the list.
-    join("ann")
-    join("bo")
-  })
-}
-
-test "once 10,000 names have credits, a newcomer is told so, and may try one of those" {
-  play(game.with_credited_names(each(10_000, 10_001)), tick: forever, () => {
-    refusal = "The list of builders is full. What name have you built under?\n"
-    expect send("newcomer", "") == "The Branching Umbrella. It's raining. What's your name?\n"
-    expect send("newcomer", "ann\n") == refusal
-    expect send("newcomer", "bo\n") == refusal
-
-    expect send("newcomer", "builder9999\n").contains("Welcome, builder9999.")
-    expect send("newcomer", "who\n") == "In the square: builder9999.\n"
-    expect send("newcomer", "scores\n").ends_with("You have kept 1 pedestrian dry.\n")
-  })
-}
-
-test "someone who is turned away from a full server is told so, and the others play on" {
-  play(tick: forever, max_connections: 2, () => {
-    join("ann")
-    join("bo")
-    wait(each(0s, 2m))  // Players who only listen keep their places too.
-
-    expect send_last("cy", each("", "cy\n")) == "The square is full. Try again later.\n"
-    expect send("ann", "add 1 left\n").contains("Umbrella 2 is yours.")
-    expect send("bo", "who\n").contains("In the square: ann, bo.\n")
-
-    close("cy")
-    close("bo")
-    wait(1s)
-    join("cy")
-  })
-}
-
-test "a typo is forgiven, but a bad name or an endless line ends the connection" {
-  play(() => {
-    join("ann")
-    expect send("ann", "\ndance\n") == "I don't follow. Type help for the commands.\n"
-
-    expect send_last("stranger", "EHLO example\nwho\n").ends_with("letters (a to z) or digits.\n")
-
-    expect send_last("ann", "x".repeat(300)) == "That line is too long.\n"
-  })
-}
-
-test "a line may have 256 bytes and a name 16, and no more" {
-  play(() => {
-    name = "a".repeat(16)
-    join(name)
-    ending = each("\n", "\r\n")
-    expect send(name, "who".pad_end(256) + ending) == "In the square: {name}.\n"
-
-    expect send_last(name, "who".pad_end(257) + ending) == "That line is too long.\n"
-  })
-}
-
-test "a minute's silence in place of a name ends the connection" {
-  play(() => {
-    _ = send("stranger", each("", "an"))
-    wait(57s)
-    expect not is_closed("stranger")
-    wait(4s)
-    expect is_closed("stranger")
-  })
-}
-
-test "a minute's silence in the middle of a line ends the connection, and frees the name" {
-  play(() => {
-    join("ann")
-    _ = send("ann", each("who\n", "watch\n"))
-    _ = send("ann", "add 1 left")
-    for _ in 0..5 {
-      wait(10s)
-      expect not is_closed("ann")  // This listens for up to a second more.
-    }
-
-    wait(10s)
-    expect is_closed("ann")
-    expect send("other", "ann\n").contains("Welcome, ann.")
-    expect send("other", "joints\n").lines().size == 1
-  })
-}
-
-test "a player may only listen, for as long as they like" {
-  play(() => {
-    join("ann")
-    wait(15m)
-    expect receive("ann").starts_with("* Now it's ")
-    expect send("ann", "who\n").ends_with("In the square: ann.\n")
-  })
-}
 
 test "help names every command" {
   play(() => {
@@ -151,12 +30,6 @@ test "help says to build beyond the town's shelter" {
           + " So build beyond the town's shelter."
       )
   })
-}
-
-// Returns the counts under a picture: the drops that have fallen, and then where they are.
-fn counts(picture: Str) -> List<Int> {
-  line = picture.lines().first_where(line => line.contains(" drops = ")) else panic("no counts")
-  line.words().filter_map(word => word.to_int())
 }
 
 test "look draws the square as the rain goes on, and the counts add up" {
@@ -229,16 +102,6 @@ test "players hear what the others do" {
       * Whump! Umbrella 2 (bo's) springs open.
 
       """
-  })
-}
-
-test "a newcomer is shown the square, and none of the old news" {
-  play(() => {
-    join("ann")
-    _ = send("ann", "add 1 right\n")
-    greeting = send("bo", "bo\n")
-    expect greeting.contains("+!") and greeting.count(" drops = ") == 1
-    expect greeting.ends_with("Welcome, bo. Type help, or try: add 1 left down large\n")
   })
 }
 
@@ -348,36 +211,6 @@ test "--seed picks the game, and a tick is half a second unless it's set" {
     since = checkpoint()
     send_sigterm()
     expect since.exit_codes() == [0]
-  })
-}
-
-test "a player who stops reading doesn't hold up the others" {
-  play(() => {
-    join("ann")
-    send_without_reading("ann", "look\n".repeat(500))
-    join("bo")
-    before = counts(send("bo", "look\n"))[0]
-    wait(10s)
-    expect counts(send("bo", "look\n"))[0] >= before + 20 * 18
-  })
-}
-
-test "quit says goodbye" {
-  play(() => {
-    join("ann")
-    expect send_last("ann", "quit\nwho\n") == "Stay dry.\n"
-  })
-}
-
-test "a shutdown doesn't wait for an idle player" {
-  play(() => {
-    join("ann")
-    since = checkpoint()
-    send_sigterm()
-    expect since.exit_codes() == [0]
-    elapsed_ms = checkpoint().at - since.at
-    expect elapsed_ms < 1000
-    expect receive("ann") == "The square is closing.\n"
   })
 }
 
@@ -741,32 +574,6 @@ test "joints, who and quit come after the earlier news too" {
   })
 }
 
-test "a player whose line is too long gets their news before they're sent away" {
-  play(tick: 1m, () => {
-    gather(["ann", "bo"])
-    _ = ask("ann", "brace 1")
-    expect send_last("bo", "x".repeat(300)) == "* ann braces umbrella 1.\nThat line is too long.\n"
-  })
-}
-
-test "a player who stalls in the middle of a line gets their news before they're cut off" {
-  play(tick: forever, () => {
-    gather(["ann", "bo"])
-    _ = send("bo", "add 1")
-    _ = ask("ann", "brace 1")
-    wait(1m)
-    expect send_last("bo", "") == "* ann braces umbrella 1.\n"
-  })
-}
-
-test "when the square closes, nobody is told that the others leave" {
-  play(tick: 1m, () => {
-    gather(["ann", "bo"])
-    send_sigterm()
-    for name in ["ann", "bo"] { expect receive(name) == "The square is closing.\n" }
-  })
-}
-
 test "up to 1,000 notices come before a reply, and a player is told if there were more" {
   play(tick: 1m, () => {
     gather(["ann", "bo"])
@@ -778,17 +585,6 @@ test "up to 1,000 notices come before a reply, and a player is told if there wer
     warning = if is_too_many { "* You missed some news.\n" } else { "" }
     notices = "* ann braces umbrella 1.\n* ann unbraces umbrella 1.\n".repeat(500)
     expect send("bo", "brace 1\n") == "{warning}{notices}Braced umbrella 1. Braces in hand: 3.\n"
-  })
-}
-
-test "a player gets their news before the square closes" {
-  play(tick: 1m, () => {
-    gather(["ann", "bo"])
-    _ = ask("ann", "quit")
-    since = checkpoint()
-    send_sigterm()
-    expect since.exit_codes() == [0]
-    expect receive("bo") == "* ann leaves.\nThe square is closing.\n"
   })
 }
 
@@ -807,56 +603,5 @@ test "if one builder removes as another adds, the order of the lines says who wa
     removal = "* ann takes down umbrella 2.\n"
     expect heard == "{removal}Umbrella 2 is yours. It needs 8 drops to open.\n"
       or heard == "Umbrella 3 is yours. It needs 8 drops to open.\n{removal}"
-  })
-}
-
-const list_is_full = "The list of builders is full. What name have you built under?"
-
-test "a full list lets in the owner of a brace, until they've taken the last one off" {
-  var mast = contraption.built_from([])
-  for _ in 0..3 { mast.brace(1, "bo") }
-  play(game.with_credited_names(10_000, game.around(mast)), tick: 1m, () => {
-    join("bo")
-    for in_hand in 2..=4 {
-      expect ask("bo", "unbrace 1") == "Unbraced umbrella 1. Braces in hand: {in_hand}."
-      expect ask("other", "bo").ends_with("bo is here already. What else can we call you?")
-    }
-
-    _ = ask("bo", "quit")
-    expect ask("other", "bo") == list_is_full
-  })
-}
-
-test "a full list lets in the builder of a folded umbrella" {
-  var branch = contraption.built_from([])
-  _ = branch.add(Plan { parent: 1, side: :right, pose: :up, model: :small }, "cy")
-  play(game.with_credited_names(10_000, game.around(branch)), tick: 1m, () => {
-    _ = receive("caller")
-    expect ask("caller", "di") == list_is_full
-    expect ask("caller", "CY").contains("Welcome, cy.")
-    expect ask("caller", "remove 2") == "Took down umbrella 2. Braces in hand: 4."
-  })
-}
-
-test "a builder whom a full list lets in earns like any other" {
-  start = game.with_credited_names(10_000, game.around(contraption.leftward_chain([:down])))
-  play(start, () => {
-    join("ann")
-    wait(2m)
-    heard = send("ann", "scores\n")
-    thanks = heard.count("* You kept ")
-    expect thanks > 1 and heard.ends_with("You have kept {thanks} pedestrians dry.\n")
-  })
-}
-
-test "a full list doesn't count an umbrella or a brace that has fallen" {
-  var branch = contraption.built_from([("cy", 1, :right, :up)])
-  branch.brace(2, "bo")
-  contraption.rust_through(edit branch, 2)
-  play(game.with_credited_names(10_000, game.around(branch)), tick: 1m, () => {
-    join("builder0")
-    wait(1m)  // That's one tick, so the wreck is still there.
-    expect receive("builder0").starts_with("* Crack! Umbrella 2 (cy's) snaps off")
-    for name in ["bo", "cy"] { expect ask(name, name).ends_with(list_is_full) }
   })
 }

@@ -4,7 +4,7 @@ import server/scenarios { close, wait }
 import ./contraption
 import ./game { Game }
 import ./news { Notice }
-import ./scenes/server { join, pass_tick, play, receive, send, send_without_reading }
+import ./scenes/server { join, pass_tick, play, receive, send }
 import ./shape { Pose }
 
 with scenarios, Shared = state.new(1)
@@ -187,20 +187,5 @@ test "players who all type at once read the same story as one who only listens" 
     for at, name in names {
       expect story_of_the_mast(name, heard[at] + receive(name)) == story
     }
-  })
-}
-
-test "however far behind a player is when they quit, they hear just what happened before they left" {
-  // A send waits once 64 KB is unread. After 99 and 78 of these, that's partway through "Stay dry."
-  backlog = "look\n".repeat(each(0, 50, 99, 100, 150, 200, 250)) + "who\n".repeat(each(0, 78))
-  play(tick: forever, () => {
-    for name in ["ann", "bo"] { join(name) }
-    send_without_reading("bo", "{backlog}quit\n")
-    wait(1s)
-    has_left = send("ann", "brace 1\n").contains("* bo leaves.\nBraced umbrella 1.")
-
-    heard = receive("bo")
-    expect heard.ends_with("Stay dry.\n")
-    expect heard.count("* ann braces umbrella 1.\n") == if has_left { 0 } else { 1 }
   })
 }

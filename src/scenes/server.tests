@@ -73,6 +73,12 @@ pub fn figures(name: Str) -> List<Text> {
   ask(name, "joints").split_text(" load ").list()[1..].map(rest => copy rest.cut(' ').0)
 }
 
+// Returns the counts under a picture: the drops that have fallen, and then where they are.
+pub fn counts(picture: Str) -> List<Int> {
+  line = picture.lines().first_where(line => line.contains(" drops = ")) else panic("no counts")
+  line.words().filter_map(word => word.to_int())
+}
+
 // Connects as `name`, on a connection that's called the same.
 pub fn join(name: Str) {
   expect send(name, "{name}\n")

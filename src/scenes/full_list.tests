@@ -1,0 +1,81 @@
+// Who is let in once 10,000 names have credits.
+import server/scenarios { wait }
+import ../contraption
+import ../game
+import ../state { Shared }
+import ../umbrella { Plan }
+import ./server { ask, join, play, receive, send }
+
+with scenarios, Shared = state.new(1)
+
+const list_is_full = "The list of builders is full. What name have you built under?"
+
+test "a new name is let in while 9,999 have credits" {
+  play(game.with_credited_names(9_999), tick: forever, () => {
+    // Being in the square doesn't put a name on the list.
+    join("ann")
+    join("bo")
+  })
+}
+
+test "once 10,000 names have credits, a newcomer is told so, and may try one of those" {
+  play(game.with_credited_names(each(10_000, 10_001)), tick: forever, () => {
+    refusal = "{list_is_full}\n"
+    expect send("newcomer", "") == "The Branching Umbrella. It's raining. What's your name?\n"
+    expect send("newcomer", "ann\n") == refusal
+    expect send("newcomer", "bo\n") == refusal
+
+    expect send("newcomer", "builder9999\n").contains("Welcome, builder9999.")
+    expect send("newcomer", "who\n") == "In the square: builder9999.\n"
+    expect send("newcomer", "scores\n").ends_with("You have kept 1 pedestrian dry.\n")
+  })
+}
+
+test "a full list lets in the owner of a brace, until they've taken the last one off" {
+  var mast = contraption.built_from([])
+  for _ in 0..3 { mast.brace(1, "bo") }
+  play(game.with_credited_names(10_000, game.around(mast)), tick: 1m, () => {
+    join("bo")
+    for in_hand in 2..=4 {
+      expect ask("bo", "unbrace 1") == "Unbraced umbrella 1. Braces in hand: {in_hand}."
+      expect ask("other", "bo").ends_with("bo is here already. What else can we call you?")
+    }
+
+    _ = ask("bo", "quit")
+    expect ask("other", "bo") == list_is_full
+  })
+}
+
+test "a full list lets in the builder of a folded umbrella" {
+  var branch = contraption.built_from([])
+  _ = branch.add(Plan { parent: 1, side: :right, pose: :up, model: :small }, "cy")
+  play(game.with_credited_names(10_000, game.around(branch)), tick: 1m, () => {
+    _ = receive("caller")
+    expect ask("caller", "di") == list_is_full
+    expect ask("caller", "CY").contains("Welcome, cy.")
+    expect ask("caller", "remove 2") == "Took down umbrella 2. Braces in hand: 4."
+  })
+}
+
+test "a builder whom a full list lets in earns like any other" {
+  start = game.with_credited_names(10_000, game.around(contraption.leftward_chain([:down])))
+  play(start, () => {
+    join("ann")
+    wait(2m)
+    heard = send("ann", "scores\n")
+    thanks = heard.count("* You kept ")
+    expect thanks > 1 and heard.ends_with("You have kept {thanks} pedestrians dry.\n")
+  })
+}
+
+test "a full list doesn't count an umbrella or a brace that has fallen" {
+  var branch = contraption.built_from([("cy", 1, :right, :up)])
+  branch.brace(2, "bo")
+  contraption.rust_through(edit branch, 2)
+  play(game.with_credited_names(10_000, game.around(branch)), tick: 1m, () => {
+    join("builder0")
+    wait(1m)  // That's one tick, so the wreck is still there.
+    expect receive("builder0").starts_with("* Crack! Umbrella 2 (cy's) snaps off")
+    for name in ["bo", "cy"] { expect ask(name, name).ends_with(list_is_full) }
+  })
+}
