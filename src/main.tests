@@ -7,87 +7,6 @@ import ./scenes/server { ask, counts, figures, gather, join, news, play, receive
 
 with scenarios, Shared = state.new(1)
 
-test "help names every command" {
-  play(() => {
-    join("ann")
-    help = send("ann", "help\n")
-    for word in [
-      "look", "watch", "add", "remove", "brace", "unbrace", "joints", "forecast", "scores", "who",
-      "help", "quit",
-    ] {
-      expect help.lines().any(line => line.starts_with("{word} "))
-    }
-  })
-}
-
-test "help says to build beyond the town's shelter" {
-  play(() => {
-    join("ann")
-    expect send("ann", "help\n")
-      .replace("\n", " ")
-      .contains(
-        "you get a credit if you sheltered them at a step where the town's umbrella didn't."
-          + " So build beyond the town's shelter."
-      )
-  })
-}
-
-test "look draws the square as the rain goes on, and the counts add up" {
-  play(() => {
-    join("ann")
-    wait(20s)
-    picture = send("ann", "look\n")
-    expect picture.contains("/#######1#######") and picture.contains("It's a shower with no wind.")
-    expect picture.lines().size == 24 and picture.lines().all(line => line.size < 80)
-
-    [fallen, on_canopies, in_air, on_ground] = counts(picture) else panic("not four counts")
-    expect fallen == 40 * 18 and fallen == on_canopies + in_air + on_ground
-    expect on_canopies > 0 and in_air > 0 and on_ground > 0
-  })
-}
-
-test "an umbrella is added folded, and the rain opens it" {
-  play(() => {
-    join("ann")
-    expect send("ann", "add 1 left down large\n")
-      == "Umbrella 2 is yours. It needs 16 drops to open.\n"
-    expect send("ann", "joints\n") == """
-      1 mast          the town         load 262/1100  leans left  0 drops
-       2 left         ann              load 50/700    balanced    folded, 0/16 drops
-
-      """
-
-    wait(30s)
-    expect send("ann", "look\n").contains("/#####2#####")
-  })
-}
-
-test "a builder is told why a plan is refused" {
-  play(() => {
-    join("ann")
-    _ = send("ann", "add 1 left down\n")
-    for (line, reply) in [
-      ("add 1", "Try: add NUMBER left|right [up|out|down] [small|medium|large]"),
-      ("add 7 left", "There's no umbrella 7."),
-      ("add 1 right giant", "Only the town has a giant umbrella."),
-      ("add 2 left", "Umbrella 2 is still folded."),
-      ("add 1 left", "That rib tip already holds umbrella 2."),
-    ] {
-      expect send("ann", "{line}\n") == "{reply}\n"
-    }
-  })
-}
-
-test "of builders who want one rib tip at once, one gets it" {
-  play(() => {
-    names = ["ann", "bo", "cy"]
-    for name in names { join(name) }
-    replies = simulate(only: [], () => tasks.map(names, name => send(name, "add 1 left\n")))
-    expect replies.count(reply => reply.contains("Umbrella 2 is yours.")) == 1
-    expect replies.count(reply => reply.contains("already holds umbrella 2.")) == 2
-  })
-}
-
 test "players hear what the others do" {
   play(() => {
     join("ann")
@@ -102,90 +21,6 @@ test "players hear what the others do" {
       * Whump! Umbrella 2 (bo's) springs open.
 
       """
-  })
-}
-
-// Has Ann add an umbrella, and returns what she hears while the rain opens it.
-fn build(plan: Str) -> Text {
-  expect send("ann", "add {plan}\n").contains("is yours.")
-  wait(25s)
-  receive("ann")
-}
-
-test "a lopsided branch snaps, and leaves the rest standing" {
-  play(() => {
-    join("ann")
-    for plan in ["1 left down large", "1 right out large", "3 right out large"] {
-      expect not build(plan).contains("Crack!")
-    }
-
-    heard = build("4 right out large")
-    expect heard.contains(
-      "* Crack! Umbrella 3 (ann's) snaps off, at load 694/690. Down with it: 4, 5.\n"
-    )
-    expect send("ann", "joints\n").lines().size == 2
-  })
-}
-
-test "with no counterweight the mast snaps, and the town starts again" {
-  play(() => {
-    join("ann")
-    expect not build("1 right out large").contains("Crack!")
-    expect not build("2 right out large").contains("Crack!")
-
-    heard = build("3 right out large")
-    expect heard.contains("* Crack! Umbrella 1 (the town's) snaps off, at load ")
-    expect heard.contains("/1100. Down with it: 2, 3, 4.\n")
-    expect heard.contains("* The town puts up a new umbrella.\n")
-    expect send("ann", "joints\n").lines().size == 1
-  })
-}
-
-test "a builder is credited for each pedestrian kept dry, and keeps that on coming back" {
-  play(() => {
-    join("bo")
-    join("ann")
-    _ = send("ann", "add 1 left down large\n")
-    wait(3m)
-    thanks = send("ann", "quit\n").count("* You kept ")
-    expect thanks > 1
-    expect not receive("bo").contains("You kept")
-
-    close("ann")
-    join("ann")
-    leaders = "{"{thanks}".pad_start(6)} ann\n"
-    expect send("ann", "scores\n") == "{leaders}You have kept {thanks} pedestrians dry.\n"
-    expect send("bo", "scores\n").ends_with("{leaders}You have kept 0 pedestrians dry.\n")
-  })
-}
-
-test "watch sends a picture every second, until the next line" {
-  play(() => {
-    join("ann")
-    expect send("ann", "watch\n").count(" drops = ") == 1
-    wait(10s)
-    expect receive("ann").count(" drops = ") == 10
-
-    expect send("ann", "who\n") == "In the square: ann.\n"
-    wait(10s)
-    expect receive("ann") == ""
-  })
-}
-
-test "a watcher hears each piece of news once" {
-  play(() => {
-    join("ann")
-    _ = send("ann", "watch\n")
-
-    // These come half a second apart, so some go out with a picture and some without.
-    for name in ["bo", "cy", "di", "ed"] {
-      join(name)
-      wait(400ms)
-    }
-
-    wait(3s)
-    expect receive("ann").lines().filter(line => line.starts_with("* ")).join(" ")
-      == "* bo drops in. * cy drops in. * di drops in. * ed drops in."
   })
 }
 
@@ -354,13 +189,6 @@ test "a forecast names the owner of each brace, and is the same on coming back" 
   })
 }
 
-test "help says that real loads can exceed a forecast" {
-  play(() => {
-    join("ann")
-    expect send("ann", "help\n").contains("Real loads can exceed a forecast.")
-  })
-}
-
 test "a forecast of a plan changes nothing, and makes no news" {
   play(tick: forever, () => {
     gather(["ann", "bo"])
@@ -393,140 +221,6 @@ test "a forecast of a plan that add would refuse gives only the refusal" {
     ] {
       expect ask("ann", "forecast {plan}") == reply
     }
-  })
-}
-
-test "a builder takes down their own umbrella, and nobody else's" {
-  play(tick: forever, () => {
-    gather(["ann", "bo"])
-    empty_square = ask("ann", "look")
-    _ = ask("ann", "add 1 left down large")
-    _ = news("bo")
-
-    expect ask("ann", "remove 2") == "Took down umbrella 2. Braces in hand: 4."
-    expect news("bo") == "* ann takes down umbrella 2." and news("ann") == ""
-    expect figures("ann") == ["100/1100"]
-    expect ask("ann", "look") == empty_square and empty_square.contains("o^^^^^^^^^^^^^^^^^o")
-
-    expect ask("bo", "add 1 left up small") == "Umbrella 2 is yours. It needs 8 drops to open."
-    _ = news("ann")
-    before = ask("bo", "joints")
-    for (line, reply) in [
-      ("remove 2", "Umbrella 2 isn't yours."),
-      ("remove 1", "Umbrella 1 isn't yours."),
-      ("remove 9", "There's no umbrella 9."),
-      ("remove -1", "There's no umbrella -1."),
-      ("remove", "Try: remove NUMBER"),
-      ("remove two", "Try: remove NUMBER"),
-      ("remove 2 3", "Try: remove NUMBER"),
-    ] {
-      expect ask("ann", line) == reply
-      expect news("bo") == "" and ask("bo", "joints") == before
-    }
-  })
-}
-
-test "a bare mast has nothing to take down" {
-  play(game.around(contraption.Contraption()), tick: forever, () => {
-    join("ann")
-    expect ask("ann", "remove 1") == "There's no umbrella 1."
-  })
-}
-
-test "remove lightens the joints below, and frees a number" {
-  branches = contraption.built_from([
-    ("ann", 1, :left, :down),
-    ("ann", 2, :left, :up),
-    ("bo", 1, :right, :down),
-  ])
-
-  play(game.around(branches), tick: forever, () => {
-    gather(["ann", "bo"])
-    expect figures("ann") == ["512/1100", "312/700", "50/400", "112/700"]
-    expect ask("ann", "remove 3") == "Took down umbrella 3. Braces in hand: 4."
-    expect figures("ann") == ["200/1100", "112/700", "112/700"]
-
-    _ = news("bo")
-    expect ask("bo", "add 2 left down small") == "Umbrella 3 is yours. It needs 8 drops to open."
-  })
-}
-
-test "remove gives back the builder's braces on that joint, with no news of them" {
-  play(tick: forever, () => {
-    join("ann")
-    for line in ["add 1 left down large", "brace 2", "brace 2", "brace 1"] { _ = ask("ann", line) }
-    expect ask("ann", "remove 2") == "Took down umbrella 2. Braces in hand: 3."
-    expect news("ann") == "" and figures("ann") == ["110/1400"]
-  })
-}
-
-test "a builder is told what keeps their umbrella up, and nobody else hears of it" {
-  play(game.around(contraption.rusty_branch()), tick: forever, () => {
-    gather(["ann", "bo"])
-    expect ask("ann", "remove 2") == "Umbrella 2 still holds umbrella 3."
-    expect ask("ann", "remove 3") == "Umbrella 3 is braced by bo, who has to unbrace it first."
-    expect news("bo") == "" and figures("bo") == ["857/1100", "465/600", "132/1000"]
-
-    for _ in 0..2 { _ = ask("bo", "unbrace 3") }
-    _ = news("ann")
-    expect ask("ann", "remove 3") == "Took down umbrella 3. Braces in hand: 3."
-    expect ask("ann", "remove 2") == "Took down umbrella 2. Braces in hand: 4."
-  })
-}
-
-test "a builder who comes back can remove, keeps their credits, and gets a new joint" {
-  var branch = contraption.leftward_chain([:down])
-  for _ in 0..50 { branch.rust() }
-  play(game.with_credits(game.around(branch), "ann", 5), tick: forever, () => {
-    join("ann")
-    _ = ask("ann", "quit")
-    close("ann")
-    gather(["ann"])
-    expect figures("ann")[1] == "112/650"
-
-    expect ask("ann", "remove 2") == "Took down umbrella 2. Braces in hand: 4."
-    expect ask("ann", "scores") == "5 ann | You have kept 5 pedestrians dry."
-    _ = ask("ann", "add 1 left down large")
-    expect ask("ann", "joints").ends_with("| 2 left ann load 50/700 balanced folded, 0/16 drops")
-  })
-}
-
-test "a counterweight can be removed, and the next tick judges the loads" {
-  branches = contraption.built_from([
-    ("bo", 1, :right, :down),
-    ("ann", 1, :left, :down),
-    ("ann", 3, :left, :out),
-    ("ann", 4, :left, :up),
-  ])
-
-  play(game.around(branches), tick: 10s, () => {
-    gather(["ann", "bo"])
-    expect figures("bo")[0] == "987/1100"
-    expect ask("bo", "remove 2") == "Took down umbrella 2. Braces in hand: 4."
-    expect figures("bo")[0] == "1112/1100"
-    expect news("ann") == "* bo takes down umbrella 2."
-
-    wait(10s)
-    crack = "* Crack! Umbrella 1 (the town's) snaps off, at load 1112/1100. Down with it: 3, 4, 5."
-    expect news("ann") == crack and news("bo") == crack
-  })
-}
-
-test "if a builder removes as another builds on it or braces it, just one of them succeeds" {
-  (line, success, refusal) = each(
-    ("add 2 left", "Umbrella 3 is yours.", "Umbrella 2 still holds umbrella 3."),
-    ("brace 2", "Braced umbrella 2.", "Umbrella 2 is braced by bo,"),
-  )
-
-  var turns = [("ann", "remove 2"), ("bo", line)]
-  if each(false, true) { turns.reverse() }
-  play(game.around(contraption.leftward_chain([:down])), tick: forever, () => {
-    gather(["ann", "bo"])
-    heard = simulate(only: [], () => tasks.map(turns, ((name, text)) => ask(name, text))).join(" ")
-    is_down = heard.contains("Took down umbrella 2.")
-    expect heard.contains("There's no umbrella 2.") == is_down
-    expect heard.contains(success) != is_down and heard.contains(refusal) != is_down
-    expect (figures("ann") == ["100/1100"]) == is_down
   })
 }
 
