@@ -1,11 +1,15 @@
 // These tests play at random, and compare all that each player reads with what happened.
 import random { Rng }
+import tasks
 import server/scenarios { close, wait }
-import ./contraption
-import ./game { Game }
-import ./news { Notice }
-import ./scenes/server { join, pass_tick, play, receive, send }
-import ./shape { Pose }
+import ../command
+import ../contraption
+import ../game { Game }
+import ../news { Notice }
+import ../report
+import ../shape { Pose }
+import ../state { Shared }
+import ./server { join, pass_tick, play, receive, send }
 
 with scenarios, Shared = state.new(1)
 
