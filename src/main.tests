@@ -1,8 +1,8 @@
 // The command line. These tests run main itself, and those in scenes/ play the game.
-import server/scenarios { checkpoint, send_sigterm, wait }
+import server/scenarios { checkpoint, run_command, send_sigterm, wait }
 import ./game
 import ./report
-import ./scenes/server { counts, join, send }
+import ./scenes/server { ask, counts, join, send }
 
 with scenarios, Shared = state.new(1)
 
@@ -28,5 +28,23 @@ test "--seed picks the game, and a tick is half a second unless it's set" {
     since = checkpoint()
     send_sigterm()
     expect since.exit_codes() == [0]
+  })
+}
+
+test "a bad or missing option is named, and the exit code is 2" {
+  (arguments, complaint) =
+    each(("--listen 127.0.0.1:0 --tick 0ms", "has to be at least 1ms"), ("", "--listen is needed"))
+  scenarios.run(main, autostart: false, () => {
+    refused = run_command(arguments)
+    expect refused.exit_code == 2 and refused.stderr.contains(complaint)
+  })
+}
+
+test "a second server on the same port exits with 1, and the first one's players play on" {
+  scenarios.run(main, settings: ["--listen", "127.0.0.1:8090"], () => {
+    join("ann")
+    second = run_command("--listen 127.0.0.1:8090")
+    expect second.exit_code == 1 and not (second.stdout + second.stderr).contains("listening on")
+    expect ask("ann", "who") == "In the square: ann."
   })
 }

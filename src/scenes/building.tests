@@ -2,7 +2,7 @@
 import tasks
 import server/scenarios { close, wait }
 import ../state { Shared }
-import ./server { join, play, receive, send }
+import ./server { ask, join, play, receive, send }
 
 with scenarios, Shared = state.new(1)
 
@@ -34,6 +34,16 @@ test "a builder is told why a plan is refused" {
       ("add 1 left", "That rib tip already holds umbrella 2."),
     ] {
       expect send("ann", "{line}\n") == "{reply}\n"
+    }
+  })
+}
+
+test "a giant is refused for its model, whatever else is wrong with the plan" {
+  play(tick: forever, () => {
+    join("ann")
+    _ = ask("ann", "add 1 left")
+    for start in ["add 9", "add 2", "add 1", "forecast 9"] {
+      expect ask("ann", "{start} left giant") == "Only the town has a giant umbrella."
     }
   })
 }

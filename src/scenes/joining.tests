@@ -2,7 +2,7 @@
 import tasks
 import server/scenarios { close, wait }
 import ../state { Shared }
-import ./server { is_closed, join, play, send, send_last }
+import ./server { ask, is_closed, join, play, receive, send, send_last }
 
 with scenarios, Shared = state.new(1)
 
@@ -34,6 +34,24 @@ test "of players who ask for one name at once, one gets it" {
   play(() => {
     replies = simulate(only: [], () => tasks.map_index(3, i => send("client-{i}", "ann\n")))
     expect replies.count(reply => reply.contains("Welcome, ann.")) == 1
+  })
+}
+
+test "a caller whose name is empty or too long is cut off, and nobody hears of them" {
+  play(tick: forever, () => {
+    join("ann")
+    not_a_name = "A name is 1 to 16 letters (a to z) or digits.\n"
+    for (size, reply) in [
+      (0, not_a_name),
+      (17, not_a_name),
+      (256, not_a_name),
+      (257, "That line is too long.\n"),
+    ] {
+      _ = receive("caller-{size}")
+      expect send_last("caller-{size}", "a".repeat(size) + "\n") == reply
+    }
+
+    expect ask("ann", "who") == "In the square: ann."
   })
 }
 

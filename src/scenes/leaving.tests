@@ -1,8 +1,8 @@
-// How a stay ends: by `quit`, a bad line, not reading or a shutdown.
-import server/scenarios { checkpoint, send_sigterm, wait }
+// How a stay ends: by `quit`, a hang-up, a bad line, not reading or a shutdown.
+import server/scenarios { checkpoint, close, send_sigterm, wait }
 import ../state { Shared }
 import ./server {
-  ask, counts, gather, is_closed, join, play, receive, send, send_last, send_without_reading,
+  ask, counts, gather, is_closed, join, news, play, receive, send, send_last, send_without_reading,
 }
 
 with scenarios, Shared = state.new(1)
@@ -29,6 +29,18 @@ test "however far behind a player is when they quit, they hear just what happene
   })
 }
 
+test "a line that's cut short by a hang-up isn't carried out" {
+  play(tick: forever, () => {
+    gather(["ann", "bo"])
+    _ = ask("bo", "brace 1")
+    send_without_reading("bo", "add 1 left")
+    close("bo")
+    wait(1s)
+    expect ask("ann", "joints")
+      == "* bo braces umbrella 1. | * bo leaves. | 1 mast the town load 110/1400 balanced 0 drops"
+  })
+}
+
 test "a typo is forgiven, but a bad name or an endless line ends the connection" {
   play(() => {
     join("ann")
@@ -37,6 +49,17 @@ test "a typo is forgiven, but a bad name or an endless line ends the connection"
     expect send_last("stranger", "EHLO example\nwho\n").ends_with("letters (a to z) or digits.\n")
 
     expect send_last("ann", "x".repeat(300)) == "That line is too long.\n"
+  })
+}
+
+test "a word after quit or help is a typo, and the player stays" {
+  play(tick: forever, () => {
+    join("ann")
+    for line in ["quit now", "help add"] {
+      expect ask("ann", line) == "I don't follow. Type help for the commands."
+    }
+
+    expect ask("ann", "who") == "In the square: ann."
   })
 }
 
@@ -106,6 +129,24 @@ test "a player who stops reading doesn't hold up the others" {
   })
 }
 
+test "a player who reads nothing for a minute is cut off, and their brace stays on" {
+  play(tick: forever, () => {
+    gather(["ann", "bo"])
+    _ = ask("bo", "brace 1")
+    expect news("ann") == "* bo braces umbrella 1."
+
+    send_without_reading("bo", "look\n".repeat(500))
+    wait(50s)
+    expect ask("ann", "who") == "In the square: ann, bo."
+    wait(40s)
+    expect ask("ann", "who") == "* bo leaves. | In the square: ann."
+
+    close("bo")
+    join("bo")
+    expect ask("bo", "unbrace 1") == "Unbraced umbrella 1. Braces in hand: 4."
+  })
+}
+
 test "a shutdown doesn't wait for an idle player" {
   play(() => {
     join("ann")
@@ -115,6 +156,18 @@ test "a shutdown doesn't wait for an idle player" {
     elapsed_ms = checkpoint().at - since.at
     expect elapsed_ms < 1000
     expect receive("ann") == "The square is closing.\n"
+  })
+}
+
+test "a shutdown doesn't wait for a caller who has given no name" {
+  play(tick: forever, () => {
+    expect receive("caller").ends_with("What's your name?\n")
+    since = checkpoint()
+    send_sigterm()
+    expect since.exit_codes() == [0]
+    elapsed_ms = checkpoint().at - since.at
+    expect elapsed_ms < 1000
+    expect receive("caller") == "The square is closing.\n"
   })
 }
 

@@ -32,6 +32,18 @@ test "watch sends a picture every second, until the next line" {
   })
 }
 
+test "a blank line or a typo stops the pictures too" {
+  play(() => {
+    join("ann")
+    for (line, reply) in [("   \n", ""), ("brace two\n", "Try: brace NUMBER\n")] {
+      expect send("ann", "watch\n").contains(" drops = ")
+      expect send("ann", line) == reply
+      wait(10s)
+      expect receive("ann") == ""
+    }
+  })
+}
+
 test "a watcher hears each piece of news once" {
   play(() => {
     join("ann")
