@@ -1,25 +1,71 @@
 import ./shape { Point, Pose, Side }
 import ./umbrella { Model }
 
-fn planted() -> Contraption {
+// The town's umbrella alone.
+pub fn planted() -> Contraption {
   var contraption = Contraption {}
   expect contraption.plant()
   contraption
 }
 
-// Adds an umbrella of Ann's, and opens it.
-fn Contraption.grow(edit self, parent: Int, side: Side, pose: Pose, model: Model) -> Int {
-  number = @add(Plan { parent, side, pose, model }, "ann")
-  @umbrellas[@umbrellas.size - 1].is_open = true
+// Adds an umbrella that's open and dry, and returns its number.
+fn Contraption.grow(
+  edit self,
+  parent: Int,
+  side: Side,
+  pose: Pose,
+  model: Model,
+  builder: Str = "ann",
+) -> Int {
+  number = @add(Plan { parent, side, pose, model }, builder)
+  @numbered(number).is_open = true
   number
 }
+
+// The town's umbrella, with a large one grown for each builder, parent, side and pose.
+pub fn built_from(plans: [(Str, Int, Side, Pose)]) -> Contraption {
+  var contraption = planted()
+  for (builder, parent, side, pose) in plans {
+    _ = contraption.grow(parent, side, pose, :large, builder)
+  }
+
+  contraption
+}
+
+// Joint 2 has rusted to 300, and only Ann's brace holds it up. Joint 3 has two of Bo's.
+pub fn rusty_branch() -> Contraption {
+  var contraption = planted()
+  _ = contraption.grow(1, :left, :down, :large)
+  _ = contraption.grow(2, :left, :down, :large)
+  contraption.numbered(2).bare_strength = 300
+  for (number, owner) in [(2, "ann"), (3, "bo"), (3, "bo")] { contraption.brace(number, owner) }
+  contraption
+}
+
+// Leaves a joint with a strength of 1, braces and all.
+pub fn rust_through(edit contraption: Contraption, number: Int) {
+  edit weak = contraption.numbered(number)
+  weak.bare_strength -= weak.strength() - 1
+}
+
+fn Contraption.numbered(self, number: Int) -> edit Umbrella {
+  @umbrellas.first_where(each => each.number == number) else panic("there's no umbrella {number}")
+}
+
+fn Contraption.joint_load(self, number: Int, wind: Wind) -> load.Load {
+  load.on_joint(@umbrellas, @numbered(number), wind)
+}
+
+fn Contraption.numbers(self) -> List<Int> { @umbrellas.map(each => each.number) }
+
+fn Contraption.strengths(self) -> List<Int> { @umbrellas.map(each => each.strength()) }
 
 test "an umbrella is fixed to a rib tip of an open one, and starts out folded" {
   var contraption = planted()
   expect not contraption.plant()
   expect contraption.add(Plan { parent: 1, side: :left, pose: :up, model: :small }, "bo") == 2
 
-  added = contraption.umbrellas[1]
+  added = contraption.numbered(2)
   expect added.joint == Point { x: 30, y: 9 } and added.builder == "bo" and not added.is_open
   expect contraption.grow(2, :left, :up, :small) fails :still_folded
 }
@@ -29,9 +75,9 @@ test "a model has README's width and weight, and gives its strength to the joint
     each((Model.small, 7, 20, 200), (Model.medium, 11, 35, 300), (Model.large, 15, 50, 400))
   var contraption = planted()
   _ = contraption.grow(1, :left, :up, model)
-  canopy = contraption.umbrellas[1].canopy
+  canopy = contraption.numbered(2).canopy
   expect canopy.tip(:right).x - canopy.tip(:left).x + 1 == width
-  expect contraption.load_on(1, 0).weight == weight
+  expect contraption.joint_load(2, 0).weight == weight
 
   _ = contraption.grow(2, :left, :up, each(Model.small, Model.medium, Model.large))
   expect contraption.umbrellas.map(each => each.strength()) == [1100, 700, strength]
@@ -97,36 +143,30 @@ test "a refusal names the umbrella that's in the way" {
   expect contraption.grow(3, :left, :up, :small) fails :would_hit(4)
 }
 
-fn Contraption.numbers(self) -> List<Int> { @umbrellas.map(each => each.number) }
-
-fn Contraption.load_on(self, at: Int, wind: Wind) -> load.Load {
-  load.on_joint(@umbrellas, @umbrellas[at], wind)
-}
-
 test "a load is weight and twist, and a counterweight takes twist away" {
   var contraption = planted()
   _ = contraption.grow(1, :right, :out, :medium)
-  expect contraption.load_on(1, 0) == load.Load { weight: 35, twist: 35 * 3 }
-  expect contraption.load_on(1, 0).total() == 61
-  expect contraption.load_on(1, -2) == load.Load { weight: 35, twist: 35 * 3 - 2 * 5 * 3 }
-  expect contraption.load_on(0, 0) == load.Load { weight: 135, twist: 35 * 12 }
+  expect contraption.joint_load(2, 0) == load.Load { weight: 35, twist: 35 * 3 }
+  expect contraption.joint_load(2, 0).total() == 61
+  expect contraption.joint_load(2, -2) == load.Load { weight: 35, twist: 35 * 3 - 2 * 5 * 3 }
+  expect contraption.joint_load(1, 0) == load.Load { weight: 135, twist: 35 * 12 }
 
   _ = contraption.add(Plan { parent: 1, side: :left, pose: :out, model: :medium }, "bo")
-  expect contraption.load_on(0, 0) == load.Load { weight: 170, twist: 35 * 12 - 35 * 9 }
-  contraption.umbrellas[2].is_open = true
-  expect contraption.load_on(0, 0).total() == 170
+  expect contraption.joint_load(1, 0) == load.Load { weight: 170, twist: 35 * 12 - 35 * 9 }
+  contraption.numbered(3).is_open = true
+  expect contraption.joint_load(1, 0).total() == 170
 }
 
 test "a joint holds a load that equals its strength, and snaps at one drop more" {
   var contraption = planted()
   _ = contraption.grow(1, :left, :up, :small)
   _ = contraption.grow(1, :right, :up, :small)
-  contraption.umbrellas[1].water.left = 700 - 20
-  contraption.umbrellas[2].water.left = 100  // This keeps the mast from being too lopsided.
-  contraption.umbrellas[0].bare_strength = 9000
+  contraption.numbered(2).water.left = 700 - 20
+  contraption.numbered(3).water.left = 100  // This keeps the mast from being too lopsided.
+  contraption.numbered(1).bare_strength = 9000
   expect contraption.snap(0) is none
 
-  contraption.umbrellas[1].water.right = 1
+  contraption.numbered(2).water.right = 1
   expect contraption.snap(0) is some(snap) and snap.load == 701 and snap.base.number == 2
   expect contraption.numbers() == [1, 3]
 }
@@ -138,10 +178,10 @@ test "a lopsided branch falls whole, and its tip and its numbers are free again"
   _ = contraption.grow(3, :right, :out, :large)
   _ = contraption.grow(4, :right, :up, :large)
   _ = contraption.grow(2, :left, :up, :small)
-  expect contraption.load_on(2, 0).total() == 600
+  expect contraption.joint_load(3, 0).total() == 600
   expect contraption.snap(0) is none
 
-  contraption.umbrellas[4].water.right = 20
+  contraption.numbered(5).water.right = 20
   expect contraption.snap(0) is some(snap) and snap.fallen.map(each => each.number) == [3, 4, 5]
   expect contraption.numbers() == [1, 2, 6]
   expect contraption.grow(1, :right, :up, :small) == 3
@@ -151,7 +191,7 @@ test "of two overloaded joints the outer one snaps, which can save the inner one
   var contraption = planted()
   _ = contraption.grow(1, :left, :up, :small)
   _ = contraption.grow(2, :left, :up, :small)
-  contraption.umbrellas[2].water.left = 700
+  contraption.numbered(3).water.left = 700
   expect contraption.umbrellas.all(
     each => load.on_joint(contraption.umbrellas, each, 0).total() > each.strength()
   )
@@ -161,22 +201,21 @@ test "of two overloaded joints the outer one snaps, which can save the inner one
   expect contraption.numbers() == [1, 2]
 }
 
-fn Contraption.strengths(self) -> List<Int> { @umbrellas.map(each => each.strength()) }
-
 test "a brace adds 300 to its own joint, and weighs 10 there in any wind, open or folded" {
   wind: Wind = each(-2, 0, 2)
   var contraption = planted()
   _ = contraption.grow(1, :left, :down, :large)
   _ = contraption.grow(2, :left, :up, :large)
   _ = contraption.grow(1, :right, :up, :small)
-  contraption.umbrellas[2].is_open = each(true, false)
-  before = List.filled_by(4, at => contraption.load_on(at, wind))
+  contraption.numbered(3).is_open = each(true, false)
+  before = copy contraption
 
   contraption.brace(3, "bo")
   expect contraption.strengths() == [1100, 700, 700, 700]
-  for at, (weight, twist) in [(10, 10 * -21), (10, 10 * -12), (10, 0), (0, 0)] {
-    expect contraption.load_on(at, wind)
-      == load.Load { weight: before[at].weight + weight, twist: before[at].twist + twist }
+  for (number, weight, twist) in [(1, 10, 10 * -21), (2, 10, 10 * -12), (3, 10, 0), (4, 0, 0)] {
+    was = before.joint_load(number, wind)
+    expect contraption.joint_load(number, wind)
+      == load.Load { weight: was.weight + weight, twist: was.twist + twist }
   }
 }
 
@@ -208,11 +247,11 @@ test "a braced joint holds a load that equals its strength, and its fall frees t
   _ = contraption.grow(1, :left, :up, :small)
   contraption.brace(1, "bo")
   contraption.brace(2, "bo")
-  contraption.umbrellas[1].water.left = 1000 - 20 - 10
-  contraption.umbrellas[0].bare_strength = 9000
+  contraption.numbered(2).water.left = 1000 - 20 - 10
+  contraption.numbered(1).bare_strength = 9000
   expect contraption.snap(0) is none
 
-  contraption.umbrellas[1].water.right = 1
+  contraption.numbered(2).water.right = 1
   expect contraption.snap(0) is some(snap) and snap.load == 1001 and snap.base.number == 2
   expect contraption.braces_in_hand("bo") == 3
 }
@@ -221,7 +260,7 @@ test "a brace isn't refused for its weight, though that snaps the joint below" {
   var contraption = planted()
   _ = contraption.grow(1, :left, :up, :small)
   _ = contraption.grow(2, :left, :up, :small)
-  contraption.umbrellas[1].bare_strength = contraption.load_on(1, 0).total()
+  contraption.numbered(2).bare_strength = contraption.joint_load(2, 0).total()
   expect contraption.snap(0) is none
 
   contraption.brace(3, "bo")
@@ -240,13 +279,13 @@ test "an owner takes back one brace at a time, and only their own" {
   }
 
   expect contraption.unbrace(1, "ann", 0) fails :none_there
-  expect contraption.umbrellas[0].braces == ["bo"] and contraption.strengths() == [1400]
+  expect contraption.numbered(1).braces == ["bo"] and contraption.strengths() == [1400]
 }
 
 test "a brace comes off if the load would equal the strength, and not in a wind that adds to it" {
   var contraption = planted()
   contraption.brace(1, "ann")
-  contraption.umbrellas[0].water.left = 1000
+  contraption.numbered(1).water.left = 1000
   before = copy contraption
   expect contraption.unbrace(1, "ann", each(-1, 1)) fails :would_snap(Overload {
     number: 1,
@@ -265,8 +304,8 @@ test "a brace stays on if it's the counterweight that saves a joint below" {
   _ = contraption.grow(1, :left, :up, :small)
   _ = contraption.grow(1, :right, :up, :large)
   contraption.brace(2, "bo")
-  contraption.umbrellas[0].bare_strength = 230
-  expect contraption.load_on(0, 0).total() == 225
+  contraption.numbered(1).bare_strength = 230
+  expect contraption.joint_load(1, 0).total() == 225
   expect contraption.unbrace(2, "bo", 0) fails :would_snap(Overload {
     number: 1,
     load: 237,
@@ -283,52 +322,20 @@ test "the outermost joint that would snap is named, of those that carry the brac
   contraption.brace(3, "bo")
   for edit each in contraption.umbrellas { each.bare_strength = 5 }
 
-  for (at, number, load) in [(2, 3, 55), (1, 2, 105), (0, 1, 315)] {
+  for (number, load) in [(3, 55), (2, 105), (1, 315)] {
     expect contraption.unbrace(3, "bo", 0) fails :would_snap(Overload { number, load, strength: 5 })
-    contraption.umbrellas[at].bare_strength = load
+    contraption.numbered(number).bare_strength = load
   }
 
   // Umbrellas 4 and 5 are still overloaded, but they don't carry it.
   contraption.unbrace(3, "bo", 0)
 }
 
-// Ann's large umbrellas, all open and dry, each on the left tip of the last.
-pub fn leftward_chain(poses: [Pose]) -> Contraption {
-  var contraption = planted()
-  for at, pose in poses { _ = contraption.grow(at + 1, :left, pose, :large) }
-  contraption
-}
-
-// Large umbrellas, all open and dry, each given by its builder, its parent, its side and its pose.
-pub fn built_from(plans: [(Str, Int, Side, Pose)]) -> Contraption {
-  var contraption = planted()
-  for (builder, parent, side, pose) in plans {
-    _ = contraption.add(Plan { parent, side, pose, model: :large }, builder)
-    contraption.umbrellas[contraption.umbrellas.size - 1].is_open = true
-  }
-
-  contraption
-}
-
-// Joint 2 has rusted to 300, and only Ann's brace holds it up. Joint 3 has two of Bo's.
-pub fn rusty_branch() -> Contraption {
-  var contraption = leftward_chain([:down, :down])
-  contraption.umbrellas[1].bare_strength = 300
-  for (number, owner) in [(2, "ann"), (3, "bo"), (3, "bo")] { contraption.brace(number, owner) }
-  contraption
-}
-
-// Leaves a joint with a strength of 1, braces and all.
-pub fn rust_through(edit contraption: Contraption, number: Int) {
-  edit weak = contraption.umbrellas.first_where(each => each.number == number) else panic("none")
-  weak.bare_strength -= weak.strength() - 1
-}
-
 test "a storm load takes the worse gale for each joint, whatever is open or wet now" {
   var contraption = planted()
   _ = contraption.grow(1, each(Side.left, Side.right), :down, :large)
-  contraption.umbrellas[1].is_open = each(true, false)
-  contraption.umbrellas[0].water.right = each(0, 50)
+  contraption.numbered(2).is_open = each(true, false)
+  contraption.numbered(1).water.right = each(0, 50)
 
   // The gale that's worse for the mast is the better one for a canopy that hangs below its joint.
   expect contraption.umbrellas.map(each => load.in_a_storm(contraption.umbrellas, each))
@@ -341,7 +348,7 @@ test "a builder takes down one umbrella, and its tip, its space and its number a
   _ = contraption.grow(1, :right, :up, :large)
   _ = contraption.grow(2, :right, :up, :small)
   _ = contraption.grow(3, :right, :up, :small)
-  contraption.umbrellas[3].is_open = each(true, false)
+  contraption.numbered(4).is_open = each(true, false)
   expect contraption.grow(3, :left, :up, :small) fails :would_hit(4)
 
   before = copy contraption.umbrellas
@@ -353,7 +360,9 @@ test "a builder takes down one umbrella, and its tip, its space and its number a
 }
 
 test "nobody takes down the town's umbrella, or someone else's" {
-  var contraption = leftward_chain([:down, :up])
+  var contraption = planted()
+  _ = contraption.grow(1, :left, :down, :large)
+  _ = contraption.grow(2, :left, :up, :large)
   before = copy contraption
   expect contraption.remove(each(-1, 0, 4), "ann") fails :no_such_umbrella
   expect contraption.remove(1, each("ann", "")) fails :not_yours
@@ -362,13 +371,14 @@ test "nobody takes down the town's umbrella, or someone else's" {
 }
 
 test "an umbrella stays up while it holds another, whoever built that, open or folded" {
-  var contraption = leftward_chain([:up])
+  var contraption = planted()
+  _ = contraption.grow(1, :left, :up, :large)
   builder = each("ann", "bo")
   for side in [Side.right, Side.left] {
     _ = contraption.add(Plan { parent: 2, side, pose: :up, model: :small }, builder)
   }
 
-  contraption.umbrellas[2].is_open = each(true, false)
+  contraption.numbered(3).is_open = each(true, false)
   for held in [3, 4] {
     before = copy contraption
     expect contraption.remove(2, "ann") fails :still_holds(held)
@@ -381,7 +391,8 @@ test "an umbrella stays up while it holds another, whoever built that, open or f
 }
 
 test "a refusal names an umbrella on its own tip, though one further out has a lower number" {
-  var contraption = leftward_chain([:up])
+  var contraption = planted()
+  _ = contraption.grow(1, :left, :up, :large)
   _ = contraption.grow(1, :right, :up, :small)
   expect contraption.grow(2, :left, :up, :small) == 4
   _ = contraption.remove(3, "ann")
@@ -391,7 +402,8 @@ test "a refusal names an umbrella on its own tip, though one further out has a l
 }
 
 test "an umbrella stays up while its joint has someone else's brace" {
-  var contraption = leftward_chain([:down])
+  var contraption = planted()
+  _ = contraption.grow(1, :left, :down, :large)
   for name in ["ann", "cy", "bo"] { contraption.brace(2, name) }
   for name in ["ann", "bo"] { contraption.brace(1, name) }
 

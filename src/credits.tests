@@ -1,8 +1,8 @@
-import ./contraption { Contraption }
+import ./contraption { Contraption, built_from }
 import ./news { News }
 import ./report
 import ./shape { Point, Pose, Wind }
-import ./umbrella { Plan, Umbrella }
+import ./umbrella { Umbrella }
 
 // A pedestrian who has taken a step under an umbrella of each of these builders.
 fn sheltered_by(builders: [Str], air: [Point] = []) -> Pedestrian {
@@ -26,30 +26,17 @@ test "nobody earns anything from a wet pedestrian, or one who was just lucky" {
   expect credits.ranking().is_empty()
 }
 
-// The town's umbrella, and a chain of large ones from its left tip, all open.
-fn built(plans: [(Str, Pose)]) -> List<Umbrella> {
-  var contraption = Contraption()
-  _ = contraption.plant()
-  for at, (builder, pose) in plans {
-    _ = contraption.add(Plan { parent: at + 1, side: :left, pose, model: :large }, builder)
-    perch = contraption.umbrellas[at + 1].perch()
-    while not contraption.umbrellas[at + 1].is_open { _ = contraption.catch_drop(perch) }
-  }
-
-  contraption.umbrellas
-}
-
 // Sends someone from one door to another, and returns the credits that it earns. Just those who get
 // a credit have to be thanked.
 fn earnings(
-  umbrellas: [Umbrella],
+  built: Contraption,
   wind: Wind,
   door: Int,
   goal: Int,
   air: [Point] = [],
 ) -> List<(Text, Int)> {
   var pedestrian = Pedestrian("a poet", door, goal), credits = Credits(), news = News()
-  while pedestrian.x != goal { pedestrian.walk(air, umbrellas, wind) }
+  while pedestrian.x != goal { pedestrian.walk(air, built.umbrellas, wind) }
   expect pedestrian.is_wet == not air.is_empty()
 
   if credits.award(pedestrian) { news.post(report.notice(:kept_dry(pedestrian))) }
@@ -61,27 +48,28 @@ fn earnings(
 }
 
 test "a canopy above the town's earns nothing for a walk that the town shelters" {
-  expect earnings(built([("ann", :up)]), 0, 43, 35).is_empty()
+  expect earnings(built_from([("ann", 1, :left, :up)]), 0, 43, 35).is_empty()
 }
 
 test "steps beyond the town's shelter earn a credit, unless the pedestrian gets wet later" {
-  umbrellas = built([("ann", :up)])
-  expect earnings(umbrellas, 0, 27, 35) == [("ann", 1)]
-  expect earnings(umbrellas, 0, 27, 35, [Point { x: 33, y: 1 }]).is_empty()
+  built = built_from([("ann", 1, :left, :up)])
+  expect earnings(built, 0, 27, 35) == [("ann", 1)]
+  expect earnings(built, 0, 27, 35, [Point { x: 33, y: 1 }]).is_empty()
 }
 
 test "the town's shelter moves with the wind" {
-  expect earnings(built([("ann", :up)]), -1, 27, 35).is_empty()
+  expect earnings(built_from([("ann", 1, :left, :up)]), -1, 27, 35).is_empty()
 }
 
 test "a canopy below the town's earns only beyond the town's shelter" {
-  umbrellas = built([("ann", :down)])
-  expect earnings(umbrellas, -1, 35, 27).is_empty()
-  expect earnings(umbrellas, 0, 35, 27) == [("ann", 1)]
+  built = built_from([("ann", 1, :left, :down)])
+  expect earnings(built, -1, 35, 27).is_empty()
+  expect earnings(built, 0, 35, 27) == [("ann", 1)]
 }
 
 test "one builder's canopy doesn't take the credit from another's" {
-  expect earnings(built([("ann", :down), ("bo", :up)]), 0, 27, 19) == [("ann", 1), ("bo", 1)]
+  expect earnings(built_from([("ann", 1, :left, :down), ("bo", 2, :left, :up)]), 0, 27, 19)
+    == [("ann", 1), ("bo", 1)]
 }
 
 test "in each wind, a builder earns at just the steps that they shelter and the town doesn't" {
@@ -98,8 +86,8 @@ test "in each wind, a builder earns at just the steps that they shelter and the 
     (Pose.down, 1, 20, 33),
     (Pose.down, 2, 23, 37),
   )
-  umbrellas = built([("ann", pose)])
+  built = built_from([("ann", 1, :left, pose)])
   for x in 3..=75 {
-    expect earnings(umbrellas, wind, x - 1, x).size == if first <= x <= last { 1 } else { 0 }
+    expect earnings(built, wind, x - 1, x).size == if first <= x <= last { 1 } else { 0 }
   }
 }

@@ -138,7 +138,7 @@ test "a joint is at risk only if its storm load exceeds its strength" {
 }
 
 test "a forecast of a plan marks the new umbrella, in its place in the tree" {
-  var built = contraption.leftward_chain([])
+  var built = contraption.planted()
   _ = built.add(Plan { parent: 1, side: :right, pose: :up, model: :small }, "ann")
   plan = Plan { parent: 1, side: :left, pose: :up, model: :small }
   expect forecast_plan(built, plan, "bo") == """

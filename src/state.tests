@@ -38,7 +38,7 @@ test "each event of a tick is in the news, and builders are thanked once for eac
 }
 
 test "after each crack, an owner is told once of all their braces that fell with it" {
-  var branches = contraption.leftward_chain([:down, :down])
+  var branches = contraption.built_from([("ann", 1, :left, :down), ("ann", 2, :left, :down)])
   _ = branches.add(Plan { parent: 1, side: :right, pose: :up, model: :small }, "cy")
   for (number, owner) in [(2, "ann"), (3, "bo"), (3, "ann"), (4, "ann"), (1, "cy")] {
     branches.brace(number, owner)

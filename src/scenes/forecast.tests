@@ -38,7 +38,8 @@ test "a forecast of a plan changes nothing, and makes no news" {
 }
 
 test "a forecast of a plan warns of the joints that it would put at risk" {
-  play(game.around(contraption.leftward_chain([:down, :up])), tick: forever, () => {
+  branch = contraption.built_from([("ann", 1, :left, :down), ("ann", 2, :left, :up)])
+  play(game.around(branch), tick: forever, () => {
     join("ann")
     expect ask("ann", "forecast 3 left up large")
       == "1 storm 1567/1100 at risk | 2 storm 840/700 at risk | 3 storm 294/400"

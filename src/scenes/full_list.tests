@@ -32,7 +32,7 @@ test "once 10,000 names have credits, a newcomer is told so, and may try one of 
 }
 
 test "a full list lets in the owner of a brace, until they've taken the last one off" {
-  var mast = contraption.built_from([])
+  var mast = contraption.planted()
   for _ in 0..3 { mast.brace(1, "bo") }
   play(game.with_credited_names(10_000, game.around(mast)), tick: 1m, () => {
     join("bo")
@@ -47,7 +47,7 @@ test "a full list lets in the owner of a brace, until they've taken the last one
 }
 
 test "a full list lets in the builder of a folded umbrella" {
-  var branch = contraption.built_from([])
+  var branch = contraption.planted()
   _ = branch.add(Plan { parent: 1, side: :right, pose: :up, model: :small }, "cy")
   play(game.with_credited_names(10_000, game.around(branch)), tick: 1m, () => {
     _ = receive("caller")
@@ -58,7 +58,9 @@ test "a full list lets in the builder of a folded umbrella" {
 }
 
 test "a builder whom a full list lets in earns like any other" {
-  start = game.with_credited_names(10_000, game.around(contraption.leftward_chain([:down])))
+  start = game.with_credited_names(10_000, game.around(contraption.built_from([
+    ("ann", 1, :left, :down),
+  ])))
   play(start, () => {
     join("ann")
     wait(2m)

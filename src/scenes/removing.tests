@@ -87,7 +87,7 @@ test "a builder is told what keeps their umbrella up, and nobody else hears of i
 }
 
 test "a builder who comes back can remove, keeps their credits, and gets a new joint" {
-  var branch = contraption.leftward_chain([:down])
+  var branch = contraption.built_from([("ann", 1, :left, :down)])
   for _ in 0..50 { branch.rust() }
   play(game.with_credits(game.around(branch), "ann", 5), tick: forever, () => {
     join("ann")
@@ -132,7 +132,8 @@ test "if a builder removes as another builds on it or braces it, just one of the
 
   var turns = [("ann", "remove 2"), ("bo", line)]
   if each(false, true) { turns.reverse() }
-  play(game.around(contraption.leftward_chain([:down])), tick: forever, () => {
+  branch = contraption.built_from([("ann", 1, :left, :down)])
+  play(game.around(branch), tick: forever, () => {
     gather(["ann", "bo"])
     heard = simulate(only: [], () => tasks.map(turns, ((name, text)) => ask(name, text))).join(" ")
     is_down = heard.contains("Took down umbrella 2.")
