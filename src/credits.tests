@@ -1,15 +1,8 @@
 import ./contraption { Contraption, built_from }
+import ./crowd { sheltered_by }
 import ./news { News }
 import ./report
 import ./shape { Point, Pose, Wind }
-import ./umbrella { Umbrella }
-
-// A pedestrian who has taken a step under an umbrella of each of these builders.
-fn sheltered_by(builders: [Str], air: [Point] = []) -> Pedestrian {
-  var pedestrian = Pedestrian("a poet", 35, 36)
-  pedestrian.walk(air, builders.map(builder => Umbrella { ..umbrella.on_the_mast(), builder }), 0)
-  pedestrian
-}
 
 test "a dry pedestrian earns each helper one credit, however many canopies they have" {
   var credits = Credits()

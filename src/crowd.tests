@@ -1,6 +1,16 @@
 import ./shape { Canopy }
 import ./square
 
+// A pedestrian who has arrived with these builders as helpers, so that `Credits.award` gives each a
+// credit. They take one step, to column 36, which the town's canopy would cover in still air. Each
+// builder has a copy of that canopy, and the town's own is left out, since its shelter would make
+// nobody a helper. They stay dry unless `air` has a drop on them there.
+pub fn sheltered_by(builders: [Text], air: [Point] = []) -> Pedestrian {
+  var pedestrian = Pedestrian("a poet", 35, 36)
+  pedestrian.walk(air, builders.map(builder => Umbrella { ..umbrella.on_the_mast(), builder }), 0)
+  pedestrian
+}
+
 // An open umbrella whose rim is in row 9, and reaches 3 columns each way from `x`.
 fn overhead(x: Int, builder: Str) -> Umbrella {
   Umbrella {

@@ -1,26 +1,14 @@
 import ./helpers { add_anything, game_in }
 import ./load
 
-// A game in which this many names have a credit each. They're builder0, builder1 and so on.
-pub fn with_credited_names(count: Int, take game: Game = new(1)) -> Game {
-  var pedestrian = Pedestrian("a poet", 35, 36)
-  canopies =
-    List.filled_by(count, at => Umbrella { ..umbrella.on_the_mast(), builder: "builder{at}" })
-  pedestrian.walk([], canopies, 0)
-  expect game.credits.award(pedestrian) and game.credits.builder_count() == count
-  game
-}
-
 // A new game with these umbrellas, which have to be dry.
 pub fn around(take contraption: contraption.Contraption) -> Game {
   Game { ..new(1), square: square.around(contraption) }
 }
 
-// The same game, once this builder has kept `count` more pedestrians dry.
-pub fn with_credits(take game: Game, builder: Str, count: Int) -> Game {
-  var pedestrian = Pedestrian("a poet", 35, 36)
-  pedestrian.walk([], [Umbrella { ..umbrella.on_the_mast(), builder }], 0)
-  for _ in 0..count { expect game.credits.award(pedestrian) }
+// The same game, once each of these builders has kept `count` more pedestrians dry.
+pub fn with_credits(take game: Game, builders: [Text], count: Int) -> Game {
+  for _ in 0..count { expect game.credits.award(crowd.sheltered_by(builders)) }
   game
 }
 

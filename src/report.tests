@@ -96,10 +96,7 @@ fn check_joints(game: Game) {
 test "scores lists the ten best, and the reader's own credits even if they're not among them" {
   var credits = Credits()
   for last in 1..=12 {
-    var pedestrian = crowd.Pedestrian("a poet", 35, 36)
-    canopies = List.filled_by(last, at => Umbrella { ..umbrella.on_the_mast(), builder: "b{at}" })
-    pedestrian.walk([], canopies, 0)
-    expect credits.award(pedestrian)
+    expect credits.award(crowd.sheltered_by(List.filled_by(last, at => "b{at}")))
   }
 
   leaders = List.filled_by(10, at => "{"{12 - at}".pad_start(6)} b{at}\n").join("")

@@ -96,8 +96,8 @@ test "through a long game, each hand follows from what its owner did and was tol
   expect returned > 20 and needed > 0
 }
 
-// Why the ticket and the rules would refuse a `remove`. This goes by where stems begin, and not by
-// the paths that the code uses.
+// Why the rules would refuse a `remove`. This goes by where stems begin, and not by the paths that
+// the code uses.
 fn reason_to_refuse(umbrellas: [Umbrella], number: Int, name: Str) -> Text? {
   named = umbrellas.first_where(each => each.number == number) else return "There's no umbrella"
   tips = Side.all.map(side => named.canopy.tip(side))

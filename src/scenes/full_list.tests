@@ -1,7 +1,7 @@
 // Who is let in once 10,000 names have credits.
 import server/scenarios { wait }
-import ../contraption
-import ../game
+import ../contraption { Contraption, built_from, planted }
+import ../game { Game }
 import ../state { Shared }
 import ../umbrella { Plan }
 import ./server { ask, join, play, receive, send }
@@ -10,8 +10,16 @@ with scenarios, Shared = state.new(1)
 
 const list_is_full = "The list of builders is full. What name have you built under?"
 
+// A game in which this many names have a credit each. They're builder0, builder1 and so on.
+fn game_listing(count: Int, standing: Contraption) -> Game {
+  names = List.filled_by(count, at => "builder{at}")
+  listed = game.with_credits(game.around(standing), names, 1)
+  expect listed.credits.builder_count() == count
+  listed
+}
+
 test "a new name is let in while 9,999 have credits" {
-  play(game.with_credited_names(9_999), tick: forever, () => {
+  play(game_listing(9_999, planted()), tick: forever, () => {
     // Being in the square doesn't put a name on the list.
     join("ann")
     join("bo")
@@ -19,7 +27,7 @@ test "a new name is let in while 9,999 have credits" {
 }
 
 test "once 10,000 names have credits, a newcomer is told so, and may try one of those" {
-  play(game.with_credited_names(each(10_000, 10_001)), tick: forever, () => {
+  play(game_listing(each(10_000, 10_001), planted()), tick: forever, () => {
     refusal = "{list_is_full}\n"
     expect send("newcomer", "") == "The Branching Umbrella. It's raining. What's your name?\n"
     expect send("newcomer", "ann\n") == refusal
@@ -32,9 +40,9 @@ test "once 10,000 names have credits, a newcomer is told so, and may try one of 
 }
 
 test "a full list lets in the owner of a brace, until they've taken the last one off" {
-  var mast = contraption.planted()
+  var mast = planted()
   for _ in 0..3 { mast.brace(1, "bo") }
-  play(game.with_credited_names(10_000, game.around(mast)), tick: 1m, () => {
+  play(game_listing(10_000, mast), tick: 1m, () => {
     join("bo")
     for in_hand in 2..=4 {
       expect ask("bo", "unbrace 1") == "Unbraced umbrella 1. Braces in hand: {in_hand}."
@@ -47,9 +55,9 @@ test "a full list lets in the owner of a brace, until they've taken the last one
 }
 
 test "a full list lets in the builder of a folded umbrella" {
-  var branch = contraption.planted()
+  var branch = planted()
   _ = branch.add(Plan { parent: 1, side: :right, pose: :up, model: :small }, "cy")
-  play(game.with_credited_names(10_000, game.around(branch)), tick: 1m, () => {
+  play(game_listing(10_000, branch), tick: 1m, () => {
     _ = receive("caller")
     expect ask("caller", "di") == list_is_full
     expect ask("caller", "CY").contains("Welcome, cy.")
@@ -58,10 +66,8 @@ test "a full list lets in the builder of a folded umbrella" {
 }
 
 test "a builder whom a full list lets in earns like any other" {
-  start = game.with_credited_names(10_000, game.around(contraption.built_from([
-    ("ann", 1, :left, :down),
-  ])))
-  play(start, () => {
+  branch = built_from([("ann", 1, :left, :down)])
+  play(game_listing(10_000, branch), () => {
     join("ann")
     wait(2m)
     heard = send("ann", "scores\n")
@@ -71,10 +77,10 @@ test "a builder whom a full list lets in earns like any other" {
 }
 
 test "a full list doesn't count an umbrella or a brace that has fallen" {
-  var branch = contraption.built_from([("cy", 1, :right, :up)])
+  var branch = built_from([("cy", 1, :right, :up)])
   branch.brace(2, "bo")
   contraption.rust_through(edit branch, 2)
-  play(game.with_credited_names(10_000, game.around(branch)), tick: 1m, () => {
+  play(game_listing(10_000, branch), tick: 1m, () => {
     join("builder0")
     wait(1m)  // That's one tick, so the wreck is still there.
     expect receive("builder0").starts_with("* Crack! Umbrella 2 (cy's) snaps off")

@@ -89,7 +89,7 @@ test "a builder is told what keeps their umbrella up, and nobody else hears of i
 test "a builder who comes back can remove, keeps their credits, and gets a new joint" {
   var branch = contraption.built_from([("ann", 1, :left, :down)])
   for _ in 0..50 { branch.rust() }
-  play(game.with_credits(game.around(branch), "ann", 5), tick: forever, () => {
+  play(game.with_credits(game.around(branch), ["ann"], 5), tick: forever, () => {
     join("ann")
     _ = ask("ann", "quit")
     close("ann")
