@@ -135,13 +135,13 @@ pub fn State.unbrace(edit self, number: Int, owner: Str) -> Int fails UnbraceRef
 pub type JoinError = name_in_use | too_many_builders
 
 // Returns the new player's place in the news.
-pub fn State.join(edit self, name: Str, builder_limit: Int = max_builders) -> Int fails JoinError {
+pub fn State.join(edit self, name: Str) -> Int fails JoinError {
   // A full list turns away just those who have nothing here.
   claim (fails :name_in_use) == (old @players).has(name)
   claim if not (old @players).has(name) {
     umbrellas = old @game.square.contraption.umbrellas
     succeeds
-      == ((old @game.credits).builder_count() < builder_limit
+      == ((old @game.credits).builder_count() < 10_000
         or (old @game.credits).of(name) > 0
         or braces_on(umbrellas, name) > 0
         or any each in umbrellas { each.builder == name })
@@ -155,7 +155,7 @@ pub fn State.join(edit self, name: Str, builder_limit: Int = max_builders) -> In
   }
 
   if @players.has(name) { fail JoinError.name_in_use }
-  if @game.credits.builder_count() >= builder_limit and not @game.has_stake(name) {
+  if @game.credits.builder_count() >= max_builders and not @game.has_stake(name) {
     fail JoinError.too_many_builders
   }
 
@@ -170,14 +170,3 @@ pub fn State.leave(edit self, name: Str) {
 }
 
 pub fn State.player_names(self) -> List<Text> { @players.keys().sorted() }
-
-test "once enough builders have credits, they are let in and a newcomer isn't" {
-  var state = State { game: Frozen.of(game.new(1)) }, tx = Tx.for_test()
-  _ = state.add(Plan { parent: 1, side: :left, pose: :down, model: :large }, "ann")
-  _ = state.join("bo", builder_limit: 1)
-  while state.game.credits.of("ann") == 0 { state.tick(edit tx) }
-
-  expect state.join("cy", builder_limit: 1) fails :too_many_builders
-  _ = state.join("ann", builder_limit: 1)
-  expect state.player_names() == ["ann", "bo"]
-}

@@ -39,6 +39,19 @@ test "once 10,000 names have credits, a newcomer is told so, and may try one of 
   })
 }
 
+test "once enough builders have credits, they are let in and a newcomer isn't" {
+  var start = game_listing(9_999, planted())
+  _ = start.add(Plan { parent: 1, side: :left, pose: :down, model: :large }, "ann")
+  play(start, () => {
+    join("bo")
+    wait(3m)  // Ann's umbrella earns her the last place on the list.
+
+    expect ask("cy", "cy").ends_with(list_is_full)
+    join("ann")
+    expect ask("ann", "who").ends_with("In the square: ann, bo.")
+  })
+}
+
 test "a full list lets in the owner of a brace, until they've taken the last one off" {
   var mast = planted()
   for _ in 0..3 { mast.brace(1, "bo") }
