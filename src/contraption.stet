@@ -152,7 +152,7 @@ spec fn share_a_perch(a: Umbrella, b: Umbrella) -> Bool {
 pub fn Contraption.new() -> Contraption { Contraption {} }
 
 // Why an umbrella can't be added. A number is that of the umbrella that's in the way.
-pub type Refusal =
+pub type AddRefusal =
   | no_such_umbrella
   | not_for_players
   | still_folded
@@ -204,7 +204,7 @@ spec fn can_hold(umbrellas: [Umbrella], parent: Umbrella, plan: Plan) -> Bool {
 }
 
 // Fixes a folded umbrella to a rib tip, and returns its number.
-pub fn Contraption.add(edit self, plan: Plan, builder: Str) -> Int fails Refusal {
+pub fn Contraption.add(edit self, plan: Plan, builder: Str) -> Int fails AddRefusal {
   // Everyone else's umbrellas stay as they were.
   claim if fails { @umbrellas == old @umbrellas }
   claim if succeeds {
@@ -225,25 +225,25 @@ pub fn Contraption.add(edit self, plan: Plan, builder: Str) -> Int fails Refusal
   // A plan is refused only if it has to be.
   claim succeeds == can_add(old @umbrellas, plan)
 
-  if plan.model is :giant { fail Refusal.not_for_players }
+  if plan.model is :giant { fail AddRefusal.not_for_players }
   parent =
-    @umbrellas.first_where(each => each.number == plan.parent) else fail Refusal.no_such_umbrella
-  if not parent.is_open { fail Refusal.still_folded }
+    @umbrellas.first_where(each => each.number == plan.parent) else fail AddRefusal.no_such_umbrella
+  if not parent.is_open { fail AddRefusal.still_folded }
 
   number = @unused_number()
   child = parent.sprout(plan, number, builder)
   if @umbrellas.first_where(each => each.path == child.path) is some(holder) {
-    fail Refusal.tip_taken(holder.number)
+    fail AddRefusal.tip_taken(holder.number)
   }
 
-  if not child.canopy.is_in_square() { fail Refusal.no_room }
+  if not child.canopy.is_in_square() { fail AddRefusal.no_room }
   if @umbrellas.first_where(each => each.canopy.crowds(child.canopy)) is some(neighbor) {
-    fail Refusal.would_hit(neighbor.number)
+    fail AddRefusal.would_hit(neighbor.number)
   }
 
   if @umbrellas.first_where(each => not each.is_open and each.perch() == child.perch())
       is some(neighbor) {
-    fail Refusal.perch_taken(neighbor.number)
+    fail AddRefusal.perch_taken(neighbor.number)
   }
 
   prove every each in @umbrellas { not is_beyond(each, child) } by {

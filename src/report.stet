@@ -1,6 +1,6 @@
 // What the server says about the game.
 import ./contraption {
-  BraceRefusal, Contraption, Refusal, RemoveRefusal, Snap, UnbraceRefusal, can_add, water_on,
+  BraceRefusal, Contraption, AddRefusal, RemoveRefusal, Snap, UnbraceRefusal, can_add, water_on,
 }
 import ./credits { Credits }
 import ./draw
@@ -73,7 +73,7 @@ pub fn addition(builder: Str, number: Int, plan: Plan) -> Text {
   "{builder} fixes umbrella {number} to the {plan.side.name} tip of {plan.parent}."
 }
 
-pub fn refusal(reason: Refusal, plan: Plan) -> Text {
+pub fn add_refusal(reason: AddRefusal, plan: Plan) -> Text {
   match reason {
     :no_such_umbrella => no_such_umbrella(plan.parent)
     :not_for_players => "Only the town has a {plan.model.name} umbrella.\n"
@@ -174,7 +174,7 @@ pub fn forecast(contraption: Contraption, reader: Str, planned: Int? = none) -> 
 }
 
 // Gives the forecast as it would be just after the reader had added an umbrella.
-pub fn forecast_plan(contraption: Contraption, plan: Plan, reader: Str) -> Text fails Refusal {
+pub fn forecast_plan(contraption: Contraption, plan: Plan, reader: Str) -> Text fails AddRefusal {
   // It accepts just the plans that `add` would.
   claim succeeds == can_add(contraption.umbrellas, plan)
 

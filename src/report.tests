@@ -111,11 +111,12 @@ test "news and refusals name what they're about" {
   expect notice(:kept_dry(crowd.Pedestrian("a poet", 3, 11))).text == "You kept a poet dry. +1"
 
   plan = Plan { parent: 2, side: :left, pose: :up, model: :small }
-  expect refusal(:would_hit(5), plan) == "It would open into umbrella 5.\n"
-  expect refusal(:tip_taken(5), plan) == "That rib tip already holds umbrella 5.\n"
-  expect refusal(:perch_taken(5), plan)
+  expect add_refusal(:would_hit(5), plan) == "It would open into umbrella 5.\n"
+  expect add_refusal(:tip_taken(5), plan) == "That rib tip already holds umbrella 5.\n"
+  expect add_refusal(:perch_taken(5), plan)
     == "Umbrella 5 is folded in that gap. Try again once it's open.\n"
-  expect refusal(:no_room, plan) == "It would open outside the square, or too low to walk under.\n"
+  expect add_refusal(:no_room, plan)
+    == "It would open outside the square, or too low to walk under.\n"
 }
 
 test "a forecast lines up its figures, and warns of each joint that a storm would snap" {

@@ -1,6 +1,7 @@
 // The contraption and the rain that falls around it. This module accounts for every drop.
 import ./contraption {
-  BraceRefusal, Contraption, Refusal, RemoveRefusal, Snap, UnbraceRefusal, was_too_much, water_on,
+  BraceRefusal, Contraption, AddRefusal, RemoveRefusal, Snap, UnbraceRefusal, was_too_much,
+  water_on,
 }
 import ./load { is_beyond, is_overloaded }
 import ./shape { Point, Wind, falls_to }
@@ -32,7 +33,7 @@ pub fn new() -> Square {
   Square { contraption }
 }
 
-pub fn Square.add(edit self, plan: Plan, builder: Str) -> Int fails Refusal {
+pub fn Square.add(edit self, plan: Plan, builder: Str) -> Int fails AddRefusal {
   @contraption.add(plan, builder)
 }
 

@@ -3,7 +3,7 @@
 import shared_state { SharedState, Table, Tx, Visitor }
 import tasks
 import ./contraption {
-  BraceRefusal, Refusal, RemoveRefusal, UnbraceRefusal, braces_on, can_add, can_remove,
+  BraceRefusal, AddRefusal, RemoveRefusal, UnbraceRefusal, braces_on, can_add, can_remove,
   only_braces_change,
 }
 import ./game { Game }
@@ -69,7 +69,7 @@ pub fn State.tick(edit self, edit tx: Tx) {
 // The number of the picture that a watcher should have now.
 pub fn State.frame(self) -> Int { @game.ticks / ticks_per_frame }
 
-pub fn State.add(edit self, plan: Plan, builder: Str) -> Int fails Refusal {
+pub fn State.add(edit self, plan: Plan, builder: Str) -> Int fails AddRefusal {
   claim succeeds == can_add(old @game.square.contraption.umbrellas, plan)
 
   number = @game.edit_value(game => game.add(plan, builder))

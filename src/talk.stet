@@ -141,7 +141,7 @@ fn Player.answer(edit self, request: Command) -> Text {
 
 fn add(plan: Plan, name: Str) -> Text {
   number = shared_state.change(Shared, (state, _) => state.add(plan, name)) catch reason {
-    return report.refusal(reason, plan)
+    return report.add_refusal(reason, plan)
   }
 
   "Umbrella {number} is yours. It needs {plan.model.drops_to_open} drops to open.\n"
@@ -174,7 +174,7 @@ fn unbrace(number: Int, name: Str) -> Text {
 fn forecast_plan(plan: Plan, name: Str) -> Text {
   shared_state.read(Shared, state => {
     report.forecast_plan(state.game.square.contraption, plan, name) catch reason {
-      report.refusal(reason, plan)
+      report.add_refusal(reason, plan)
     }
   })
 }
