@@ -23,49 +23,11 @@ pub type Command =
 pub type ParseError = unknown_command | malformed(Text)
 
 const plan_usage = "NUMBER left|right [up|out|down] [small|medium|large]"
-const add_usage = "add {plan_usage}"
-const forecast_usage = "forecast [{plan_usage}]"
-const remove_usage = "remove NUMBER"
-const brace_usage = "brace NUMBER"
-const unbrace_usage = "unbrace NUMBER"
-
-pub const help = """
-  look     draw the square
-  watch    keep drawing it, until you press Enter
-  {add_usage}
-           fix a folded umbrella to a rib tip, as in: add 1 left down large
-  {remove_usage}
-           take down an umbrella of your own, unless it holds another or has
-           someone else's brace. Your braces on it come back to you
-  {brace_usage}
-           put one of your braces on the joint that holds any umbrella
-  {unbrace_usage}
-           take one of your own back, unless a joint would snap without it
-  joints   the load on each joint
-  {forecast_usage}
-           the load on each joint in a storm, with any umbrella that you plan
-  scores   who has kept the most pedestrians dry
-  who      who is in the square
-  help     this list
-  quit     leave
-
-  A folded umbrella (!) springs open when enough water lands on it. One that
-  points up sheds to both sides. One that leans out, or hangs down, sheds outward.
-  A free rib tip is o, and a taken one is +. Weight that's off to one side of a
-  joint strains it most, and water and wind add to that. Joints slowly rust.
-
-  You have four braces, and a joint takes three. Each adds 300 to its strength and
-  weighs 10. A braced joint (&) doesn't rust. Your braces stay on when you leave,
-  and come back to you when their umbrella falls.
-
-  A forecast has every umbrella open and holding 20 drops, in the gale that's
-  worse for each joint. Real loads can exceed a forecast.
-
-  Pedestrians walk between doors (H). One drop turns a dry one (@) wet (x). If
-  one arrives dry, you get a credit if you sheltered them at a step where the
-  town's umbrella didn't. So build beyond the town's shelter.
-
-  """
+pub const add_usage = "add {plan_usage}"
+pub const forecast_usage = "forecast [{plan_usage}]"
+pub const remove_usage = "remove NUMBER"
+pub const brace_usage = "brace NUMBER"
+pub const unbrace_usage = "unbrace NUMBER"
 
 // Everyone sees a name, so it can't hold anything that would pass for a message.
 pub fn parse_name(line: [u8]) -> Text? {

@@ -73,7 +73,7 @@ pub fn State.add(edit self, plan: Plan, builder: Str) -> Int fails AddRefusal {
   claim succeeds == can_add(old @game.square.contraption.umbrellas, plan)
 
   number = @game.edit_value(game => game.add(plan, builder))
-  @news.post(Notice { audience: :all_but(builder), text: report.addition(builder, number, plan) })
+  @news.post(report.add_news(builder, number, plan))
 
   number
 }
@@ -90,10 +90,7 @@ pub fn State.remove(edit self, number: Int, builder: Str) -> Int fails RemoveRef
   }
 
   @game.edit_value(game => game.remove(number, builder))
-  @news.post(Notice {
-    audience: :all_but(builder),
-    text: "{builder} takes down umbrella {number}.",
-  })
+  @news.post(report.remove_news(builder, number))
 
   @game.square.contraption.braces_in_hand(builder)
 }
@@ -111,7 +108,7 @@ pub fn State.brace(edit self, number: Int, owner: Str) -> Int fails BraceRefusal
   }
 
   @game.edit_value(game => game.brace(number, owner))
-  @news.post(Notice { audience: :all_but(owner), text: "{owner} braces umbrella {number}." })
+  @news.post(report.brace_news(owner, number))
   @game.square.contraption.braces_in_hand(owner)
 }
 
@@ -128,7 +125,7 @@ pub fn State.unbrace(edit self, number: Int, owner: Str) -> Int fails UnbraceRef
   }
 
   @game.edit_value(game => game.unbrace(number, owner))
-  @news.post(Notice { audience: :all_but(owner), text: "{owner} unbraces umbrella {number}." })
+  @news.post(report.unbrace_news(owner, number))
   @game.square.contraption.braces_in_hand(owner)
 }
 
@@ -160,13 +157,13 @@ pub fn State.join(edit self, name: Str) -> Int fails JoinError {
   }
 
   @players.put(name, true)
-  @news.post(Notice { audience: :everyone, text: "{name} drops in." })
+  @news.post(report.join_news(name))
   @news.end()
 }
 
 pub fn State.leave(edit self, name: Str) {
   @players.remove(name)
-  @news.post(Notice { audience: :everyone, text: "{name} leaves." })
+  @news.post(report.leave_news(name))
 }
 
 pub fn State.player_names(self) -> List<Text> { @players.keys().sorted() }

@@ -54,12 +54,12 @@ fn Player.take_news(edit self) -> Text {
 }
 
 pub fn handle_connection(edit connection: listener.Connection) {
-  connection.send("The Branching Umbrella. It's raining. What's your name?\n")
+  connection.send(report.greeting)
   var player = admit(edit connection) else return
   connection.idle_timeout = forever  // A player may only listen. TCP keepalive drops a dead one.
   connection.read_timeout = 60s
   connection.send(player.answer(:look))
-  connection.send("Welcome, {player.name}. Type help, or try: add 1 left down large\n")
+  connection.send(report.join_reply(player.name))
   loop {
     connection.send(player.catch_up())
     connection.mark_idle()  // A shutdown doesn't wait for a connection that is between requests.
@@ -87,15 +87,7 @@ fn Player.respond(edit self, line: [u8]) -> (Text, Bool) {
   @is_watching = false
   if line.trim().is_empty() { return ("", false) }
 
-  request = command.parse(line) catch e {
-    hint = match e {
-      :unknown_command => "I don't follow. Type help for the commands.\n"
-      :malformed(usage) => "Try: {usage}\n"
-    }
-
-    return (@take_news() + hint, false)
-  }
-
+  request = command.parse(line) catch e { return (@take_news() + report.hint(e), false) }
   (@news_then(player => player.answer(request)), request is :quit)
 }
 
@@ -122,7 +114,7 @@ fn Player.answer(edit self, request: Command) -> Text {
     :look => shared_state.read(Shared, state => report.look(state.game.value))
     :watch => {
       @is_watching = true
-      "Press Enter to stop watching.\n"
+      report.watch_reply
     }
     :add(plan) => add(plan, @name)
     :remove(number) => remove(number, @name)
@@ -134,8 +126,8 @@ fn Player.answer(edit self, request: Command) -> Text {
     :forecast_plan(plan) => forecast_plan(plan, @name)
     :scores => shared_state.read(Shared, state => report.scores(state.game.credits, @name))
     :who => shared_state.read(Shared, state => report.who(state.player_names()))
-    :help => command.help
-    :quit => "Stay dry.\n"
+    :help => report.help
+    :quit => report.quit_reply
   }
 }
 
@@ -144,7 +136,7 @@ fn add(plan: Plan, name: Str) -> Text {
     return report.add_refusal(reason, plan)
   }
 
-  "Umbrella {number} is yours. It needs {plan.model.drops_to_open} drops to open.\n"
+  report.add_reply(number, plan)
 }
 
 fn remove(number: Int, name: Str) -> Text {
@@ -152,7 +144,7 @@ fn remove(number: Int, name: Str) -> Text {
     return report.remove_refusal(reason, number)
   }
 
-  "Took down umbrella {number}. {report.braces_in_hand(in_hand)}"
+  report.remove_reply(number, in_hand)
 }
 
 fn brace(number: Int, name: Str) -> Text {
@@ -160,7 +152,7 @@ fn brace(number: Int, name: Str) -> Text {
     return report.brace_refusal(reason, number)
   }
 
-  "Braced umbrella {number}. {report.braces_in_hand(in_hand)}"
+  report.brace_reply(number, in_hand)
 }
 
 fn unbrace(number: Int, name: Str) -> Text {
@@ -168,7 +160,7 @@ fn unbrace(number: Int, name: Str) -> Text {
     return report.unbrace_refusal(reason, number)
   }
 
-  "Unbraced umbrella {number}. {report.braces_in_hand(in_hand)}"
+  report.unbrace_reply(number, in_hand)
 }
 
 fn forecast_plan(plan: Plan, name: Str) -> Text {
@@ -184,16 +176,12 @@ fn admit(edit connection: listener.Connection) -> Player? {
   loop {
     connection.mark_idle()
     name = command.parse_name(connection.read_line(max_line_size)) else {
-      connection.send("A name is 1 to {command.max_name_size} letters (a to z) or digits.\n")
+      connection.send(report.not_a_name)
       return none
     }
 
     place_in_news = shared_state.change(Shared, (state, _) => state.join(name)) catch e {
-      connection.send(match e {
-        :name_in_use => "{name} is here already. What else can we call you?\n"
-        :too_many_builders => "The list of builders is full. What name have you built under?\n"
-      })
-
+      connection.send(report.join_refusal(e, name))
       continue
     }
 
@@ -204,9 +192,9 @@ fn admit(edit connection: listener.Connection) -> Player? {
 // The listener calls this whenever a connection ends, unless handle_connection returned normally.
 pub fn send_goodbye(socket: net.Conn, reason: listener.EndReason) {
   match reason {
-    :full => _ = Net.write(socket, "The square is full. Try again later.\n")
-    :draining => _ = Net.write(socket, "The square is closing.\n")
-    :too_long => _ = Net.write(socket, "That line is too long.\n")
+    :full => _ = Net.write(socket, report.square_is_full)
+    :draining => _ = Net.write(socket, report.square_is_closing)
+    :too_long => _ = Net.write(socket, report.line_too_long)
     :idle | :stopped(_) | :closed | :aborted => {}
   }
 }
