@@ -53,32 +53,89 @@ fn Player.take_news(edit self) -> Text {
   text
 }
 
+// Why a stay is over.
+type Ending =
+  | quit(last_lines: Text)  // the news that was waiting, and then the reply
+  | read_failed(listener.EndReason)
+
 pub fn handle_connection(edit connection: listener.Connection) {
   connection.send(report.greeting)
   var player = admit(edit connection) else return
+  ending = player.stay(edit connection)
+  player.end_stay(edit connection, ending)
+}
+
+// A line that isn't a name ends the connection, since the client may speak some other protocol.
+fn admit(edit connection: listener.Connection) -> Player? {
+  loop {
+    connection.mark_idle()
+    name = command.parse_name(connection.read_line(max_line_size)) else {
+      connection.send(report.not_a_name)
+      return none
+    }
+
+    place_in_news = shared_state.change(Shared, (state, _) => state.join(name)) catch e {
+      connection.send(report.join_refusal(e, name))
+      continue
+    }
+
+    return Player { name, place_in_news }
+  }
+}
+
+// Answers each line and passes on the news, until the stay is over. If a send fails, as it does
+// when a player stops reading, nothing more can be said. So that failure passes up, and drops the
+// Player.
+fn Player.stay(edit self, edit connection: listener.Connection) -> Ending {
   connection.idle_timeout = forever  // A player may only listen. TCP keepalive drops a dead one.
   connection.read_timeout = 60s
-  connection.send(player.answer(:look))
-  connection.send(report.join_reply(player.name))
+  connection.send(@answer(:look))
+  connection.send(report.join_reply(@name))
   loop {
-    connection.send(player.catch_up())
+    connection.send(@catch_up())
     connection.mark_idle()  // A shutdown doesn't wait for a connection that is between requests.
-    input = connection.read_line_or(
-      max_line_size,
-      state.ticked,
-      () => player.is_behind(),
-    ) catch reason {
-      player.send_away(edit connection, reason)
-      fail reason
+    input = connection.read_line_or(max_line_size, state.ticked, () => @is_behind()) catch reason {
+      return :read_failed(reason)
     }
 
-    (text, has_quit) = player.respond(input else continue)
-    if has_quit {
-      _ = take player  // They leave before the send can wait, or they'd miss any news meanwhile.
-      return connection.send(text)
-    }
-
+    (text, has_quit) = @respond(input else continue)
+    if has_quit { return :quit(text) }
     connection.send(text)
+  }
+}
+
+// A stay ends in this order: the player's last lines are collected, they leave the square, the
+// lines are sent, and any goodbye follows.
+fn Player.end_stay(take self, edit connection: listener.Connection, ending: Ending) {
+  last_lines: Text = match ending {
+    :quit(lines) => lines
+    :read_failed(:too_long | :idle | :draining) => @take_news()
+
+    // The connection is past use, so they just leave.
+    :read_failed(reason) => fail reason
+  }
+
+  // Dropping the Player takes them out of the square. That comes before the send, which can wait
+  // for a slow reader, who would meanwhile hold their name and miss the news. But at a shutdown
+  // everyone goes, and the cleanup is canceled so that nobody is told that the others leave.
+  if ending is :read_failed(:draining) { @cancel_cleanup() } else { _ = take self }
+  connection.send(last_lines)
+
+  // After `quit`, the listener sends what's left and closes. A failure has it call send_goodbye.
+  if ending is :read_failed(reason) {
+    connection.flush()  // `send` may hold lines back, and the goodbye goes straight to the socket.
+    connection.mark_idle()  // Otherwise the listener sees half a reply, and resets the connection.
+    fail reason
+  }
+}
+
+// The listener calls this whenever a connection ends, unless handle_connection returned normally.
+pub fn send_goodbye(socket: net.Conn, reason: listener.EndReason) {
+  match reason {
+    :full => _ = Net.write(socket, report.square_is_full)
+    :draining => _ = Net.write(socket, report.square_is_closing)
+    :too_long => _ = Net.write(socket, report.line_too_long)
+    :idle | :stopped(_) | :closed | :aborted => {}
   }
 }
 
@@ -95,18 +152,6 @@ fn Player.respond(edit self, line: [u8]) -> (Text, Bool) {
 fn Player.news_then(edit self, reply: nonblocking fn(edit Player) -> Text) -> Text {
   earlier = @take_news()
   earlier + reply(edit self)
-}
-
-// If it's the server that ends a connection, the player gets their last news before any goodbye.
-fn Player.send_away(take self, edit connection: listener.Connection, reason: listener.EndReason) {
-  if reason is not (:too_long | :idle | :draining) { return }
-  last_news = @take_news()
-
-  // Everyone leaves when the square closes, so that isn't news.
-  if reason is :draining { @cancel_cleanup() } else { _ = take self }
-  connection.send(last_news)
-  connection.flush()
-  connection.mark_idle()
 }
 
 fn Player.answer(edit self, request: Command) -> Text {
@@ -169,32 +214,4 @@ fn forecast_plan(plan: Plan, name: Str) -> Text {
       report.add_refusal(reason, plan)
     }
   })
-}
-
-// A line that isn't a name ends the connection, since the client may speak some other protocol.
-fn admit(edit connection: listener.Connection) -> Player? {
-  loop {
-    connection.mark_idle()
-    name = command.parse_name(connection.read_line(max_line_size)) else {
-      connection.send(report.not_a_name)
-      return none
-    }
-
-    place_in_news = shared_state.change(Shared, (state, _) => state.join(name)) catch e {
-      connection.send(report.join_refusal(e, name))
-      continue
-    }
-
-    return Player { name, place_in_news }
-  }
-}
-
-// The listener calls this whenever a connection ends, unless handle_connection returned normally.
-pub fn send_goodbye(socket: net.Conn, reason: listener.EndReason) {
-  match reason {
-    :full => _ = Net.write(socket, report.square_is_full)
-    :draining => _ = Net.write(socket, report.square_is_closing)
-    :too_long => _ = Net.write(socket, report.line_too_long)
-    :idle | :stopped(_) | :closed | :aborted => {}
-  }
 }
