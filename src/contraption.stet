@@ -1,4 +1,5 @@
-// All the umbrellas, and how they hold one another up.
+// All the umbrellas, and how they hold one another up. The type and its claims come first, then the
+// methods, and last the spec functions and lemmas that the claims use.
 import ./load { is_beyond, is_overloaded, load_on, needs_the_brace, strength_of }
 import ./shape { Canopy, Point, Wind, are_apart, fits_the_square }
 import ./umbrella { Plan, Umbrella, is_in_the_way, perch_column, sheds_at }
@@ -6,10 +7,17 @@ import ./umbrella { Plan, Umbrella, is_in_the_way, perch_column, sheds_at }
 const braces_per_name = 4
 const braces_per_joint = 3
 
+// Its first claims say what's true of any contraption: how it's joined up, and then its space, its
+// water and its braces. The rest say what a method may change. The rules' numbers are NOTES.md's.
 pub type Contraption { pub readonly umbrellas: List<Umbrella> = [] }
-  // Nothing hangs in the air: each umbrella is on the mast, or on a rib tip of another.
+  // Nothing hangs in the air: each umbrella is on the mast, or on a rib tip of another (rule 3).
   claim every child in @umbrellas {
     child.path.is_empty() or any parent in @umbrellas { holds(parent, child) }
+  }
+
+  // A rib tip holds one umbrella, and so does the mast (rule 5).
+  claim every i in 0..@umbrellas.size {
+    every j in 0..i { @umbrellas[i].path != @umbrellas[j].path }
   }
 
   // A stem begins at the rib tip that its path names.
@@ -19,9 +27,23 @@ pub type Contraption { pub readonly umbrellas: List<Umbrella> = [] }
     }
   }
 
+  // Only the town's umbrella is on the mast, and it's open. The others are fixed up among the rims.
+  claim every each in @umbrellas {
+    if each.path.is_empty() {
+      each.is_open and each.builder is none
+    } else {
+      3 <= each.joint.y < 20 and each.builder is not none
+    }
+  }
+
   // An umbrella comes after all those that carry it.
   claim every i in 0..@umbrellas.size {
     every j in 0..i { not is_beyond(@umbrellas[j], @umbrellas[i]) }
+  }
+
+  // A number means one umbrella, so a plan can't be taken for another's.
+  claim every i in 0..@umbrellas.size {
+    every j in 0..i { @umbrellas[i].number != @umbrellas[j].number }
   }
 
   // Each canopy is inside the picture, over people's heads and clear of all the others.
@@ -35,121 +57,52 @@ pub type Contraption { pub readonly umbrellas: List<Umbrella> = [] }
     every j in 0..i { not share_a_perch(@umbrellas[i], @umbrellas[j]) }
   }
 
-  // Only the town's umbrella is on the mast, and it's open. The others are fixed up among the rims.
-  claim every each in @umbrellas {
-    if each.path.is_empty() {
-      each.is_open and each.builder is none
-    } else {
-      3 <= each.joint.y < 20 and each.builder is not none
-    }
-  }
-
-  // Only a snap or its builder brings an umbrella down.
-  claim every method except [snap, remove] { all_still_stand(old @umbrellas, @umbrellas) }
-
-  // Only rust and braces change a joint's strength.
-  claim every method except [snap, remove, rust] {
-    every i, was in old @umbrellas { @umbrellas[i].bare_strength == was.bare_strength }
-  }
-
-  claim every method except [snap, remove, brace, unbrace] {
-    every i, was in old @umbrellas { @umbrellas[i].braces == was.braces }
-  }
-
-  // Nobody has more than four braces out, and no joint has more than three.
-  claim every name: Text { braces_on(@umbrellas, name) <= 4 }
-  claim every each in @umbrellas { each.braces.size <= 3 }
-
-  // An umbrella only opens once it has enough water.
-  claim every method { opens_only_when_wet(old @umbrellas, @umbrellas) }
-
-  // Nothing folds up again, and a folded umbrella's water is just the drops that it has caught.
-  claim every method except [snap, remove] {
-    every i, was in old @umbrellas { @umbrellas[i].is_open or not was.is_open }
-  }
-
-  claim every method except [snap, remove, catch_drop] {
-    every i, was in old @umbrellas { was.is_open or @umbrellas[i].water == was.water }
-  }
-
-  // A rib tip holds one umbrella, and so does the mast.
-  claim every i in 0..@umbrellas.size {
-    every j in 0..i { @umbrellas[i].path != @umbrellas[j].path }
-  }
-
-  // A number means one umbrella, so a plan can't be taken for another's.
-  claim every i in 0..@umbrellas.size {
-    every j in 0..i { @umbrellas[i].number != @umbrellas[j].number }
-  }
-
-  // No umbrella stays folded once it has enough water.
+  // No umbrella stays folded once it has enough water (rule 4).
   claim every each in @umbrellas {
     each.is_open or each.water.left + each.water.right < each.model.drops_to_open
   }
 
-// The drops that some umbrellas hold, whether they're open or folded.
-pub spec fn water_on(umbrellas: [Umbrella]) -> Int {
-  umbrellas.sum(each => each.water.left + each.water.right)
-}
+  // Nobody has more than four braces out (rule 8), and no joint has more than three.
+  claim every name: Text { braces_on(@umbrellas, name) <= 4 }
+  claim every each in @umbrellas { each.braces.size <= 3 }
 
-// How many of the braces on some umbrellas' joints are this owner's.
-pub spec fn braces_on(umbrellas: [Umbrella], owner: Str) -> Int {
-  umbrellas.sum(each => owned(each, owner))
-}
+  // The claims from here on say what a method may change.
 
-spec fn owned(each: Umbrella, owner: Str) -> Int { each.braces.count(name => name == owner) }
+  // Only a snap or its builder brings an umbrella down (rules 3, 5 and 10).
+  claim every method except [snap, remove] { all_still_stand(old @umbrellas, @umbrellas) }
 
-// Whether the only change is that this owner has `gain` more braces on the joint of one umbrella.
-pub spec fn only_braces_change(
-  before: [Umbrella],
-  after: [Umbrella],
-  number: Int,
-  owner: Str,
-  gain: Int,
-) -> Bool {
-  before.size == after.size and every i, was in before {
-    after[i] == Umbrella { ..was, braces: after[i].braces } and every name: Text {
-      owned(after[i], name)
-        == owned(was, name) + if was.number == number and name == owner { gain } else { 0 }
-    }
+  // Apart from its braces, only rust changes a joint's strength.
+  claim every method except [snap, remove, rust] {
+    every i, was in old @umbrellas { @umbrellas[i].bare_strength == was.bare_strength }
   }
-}
 
-spec fn all_still_stand(before: [Umbrella], after: [Umbrella]) -> Bool {
-  before.size <= after.size and every i in 0..before.size {
-    after[i] == Umbrella {
-      ..before[i],
-      is_open: after[i].is_open,
-      water: after[i].water,
-      bare_strength: after[i].bare_strength,
-      braces: after[i].braces,
-    }
+  // A joint's braces stay as they are, unless one is put on or taken off, or the joint goes (rule
+  // 8).
+  claim every method except [snap, remove, brace, unbrace] {
+    every i, was in old @umbrellas { @umbrellas[i].braces == was.braces }
   }
-}
 
-spec fn opens_only_when_wet(before: [Umbrella], after: [Umbrella]) -> Bool {
-  every now in after {
-    not now.is_open
-      or now.water.left + now.water.right >= now.model.drops_to_open
-      or any was in before { was.path == now.path and was.is_open }
+  // An umbrella only opens once it has enough water (rule 4).
+  claim every method { opens_only_when_wet(old @umbrellas, @umbrellas) }
+
+  // Nothing folds up again.
+  claim every method except [snap, remove] {
+    every i, was in old @umbrellas { @umbrellas[i].is_open or not was.is_open }
   }
-}
 
-spec fn holds(parent: Umbrella, child: Umbrella) -> Bool {
-  child.path.size > 0 and parent.path == child.path[..child.path.size - 1]
-}
-
-spec fn is_at_the_tip(parent: Umbrella, child: Umbrella) -> Bool {
-  hub = parent.canopy.hub
-  reach = if child.path.last() == :left { -parent.canopy.radius } else { parent.canopy.radius }
-  child.joint.x == hub.x + reach and child.joint.y == hub.y
-}
-
-spec fn share_a_perch(a: Umbrella, b: Umbrella) -> Bool {
-  not a.is_open and not b.is_open and a.joint.y == b.joint.y and perch_column(a) == perch_column(b)
-}
+  // A folded umbrella's water is just the drops that it has caught.
+  claim every method except [snap, remove, catch_drop] {
+    every i, was in old @umbrellas { was.is_open or @umbrellas[i].water == was.water }
+  }
 
 pub fn Contraption.new() -> Contraption { Contraption {} }
+
+// Puts the town's umbrella on the mast if that's bare, and returns whether it did.
+pub fn Contraption.plant(edit self) -> Bool {
+  if not @umbrellas.is_empty() { return false }
+  @umbrellas.push(umbrella.on_the_mast())
+  true
+}
 
 // Why an umbrella can't be added. A number is that of the umbrella that's in the way.
 pub type AddRefusal =
@@ -161,51 +114,9 @@ pub type AddRefusal =
   | would_hit(Int)
   | perch_taken(Int)
 
-// Puts the town's umbrella on the mast if that's bare, and returns whether it did.
-pub fn Contraption.plant(edit self) -> Bool {
-  if not @umbrellas.is_empty() { return false }
-  @umbrellas.push(umbrella.on_the_mast())
-  true
-}
-
-// A new joint is as strong as the ribs of the umbrella that holds it, whatever the new one's model.
-spec fn is_as_planned(added: Umbrella, parent: Umbrella, plan: Plan) -> Bool {
-  added.model == plan.model
-    and added.path == parent.path + [plan.side]
-    and added.joint == parent.canopy.tip(plan.side)
-    and added.canopy == planned_canopy(parent, plan)
-    and added.bare_strength == parent.model.rib_strength
-    and added.braces.is_empty()
-    and added.water.left + added.water.right == 0
-}
-
-spec fn planned_canopy(parent: Umbrella, plan: Plan) -> Canopy {
-  plan.pose.canopy(parent.canopy.tip(plan.side), plan.side, plan.model.radius)
-}
-
-pub spec fn can_add(umbrellas: [Umbrella], plan: Plan) -> Bool {
-  any parent in umbrellas {
-    parent.number == plan.parent and can_hold(umbrellas, parent, plan)
-  }
-}
-
-spec fn can_hold(umbrellas: [Umbrella], parent: Umbrella, plan: Plan) -> Bool {
-  canopy = planned_canopy(parent, plan)
-  tip = parent.canopy.tip(plan.side)
-  column = tip.x + if plan.side == :left { -1 } else { 1 }
-  plan.model is not :giant
-    and parent.is_open
-    and fits_the_square(canopy)
-    and every each in umbrellas {
-      each.path != parent.path + [plan.side]
-        and are_apart(each.canopy, canopy)
-        and (each.is_open or each.joint.y != tip.y or perch_column(each) != column)
-    }
-}
-
 // Fixes a folded umbrella to a rib tip, and returns its number.
 pub fn Contraption.add(edit self, plan: Plan, builder: Str) -> Int fails AddRefusal {
-  // Everyone else's umbrellas stay as they were.
+  // Everyone else's umbrellas stay as they were (rule 5).
   claim if fails { @umbrellas == old @umbrellas }
   claim if succeeds {
     @umbrellas.last() is some(added)
@@ -254,22 +165,6 @@ pub fn Contraption.add(edit self, plan: Plan, builder: Str) -> Int fails AddRefu
   number
 }
 
-// Anything beyond a tip would be held by a chain of umbrellas, and one of those would be on the
-// tip.
-proof fn free_tip_carries_nothing(umbrellas: [Umbrella], newcomer: Umbrella, outer: Umbrella) {
-  require every child in umbrellas {
-    child.path.is_empty() or any parent in umbrellas { holds(parent, child) }
-  }
-
-  require umbrellas.has(outer), every each in umbrellas { each.path != newcomer.path }
-  claim not is_beyond(outer, newcomer)
-  decreases outer.path.size
-
-  if umbrellas.first_where(each => holds(each, outer)) is some(parent) {
-    free_tip_carries_nothing(umbrellas, newcomer, parent)
-  }
-}
-
 // Numbers are used again, so that they stay short enough to fit on a canopy.
 fn Contraption.unused_number(self) -> Int {
   claim every each in @umbrellas { each.number != result }
@@ -289,23 +184,15 @@ pub type RemoveRefusal =
   | still_holds(Int)  // That umbrella would be left hanging in the air.
   | braced_by(Text)   // Only that owner, or a fall, can take their brace off.
 
-pub spec fn can_remove(umbrellas: [Umbrella], number: Int, builder: Str) -> Bool {
-  any named in umbrellas {
-    named.number == number
-      and named.builder == builder
-      and (every each in umbrellas { each.number == number or not is_beyond(each, named) })
-      and every owner in named.braces { owner == builder }
-  }
-}
-
 // Takes down one of the builder's own umbrellas, and returns it with the water that it held.
 pub fn Contraption.remove(edit self, number: Int, builder: Str) -> Umbrella fails RemoveRefusal {
+  // A refusal changes nothing (rule 11).
   claim if fails { @umbrellas == old @umbrellas }
 
   // What it does to the loads is never a reason to refuse it.
   claim succeeds == can_remove(old @umbrellas, number, builder)
 
-  // Only the one that's named comes down, and all the others stay as they are.
+  // Only the one that's named comes down, and all the others stay as they are (rule 10).
   claim if succeeds {
     (old @umbrellas).has(result)
       and result.number == number
@@ -316,7 +203,7 @@ pub fn Contraption.remove(edit self, number: Int, builder: Str) -> Umbrella fail
     water_on(old @umbrellas) == water_on(@umbrellas) + result.drops()
   }
 
-  // Nobody else loses an umbrella, or has a brace taken off.
+  // Nobody else loses an umbrella, or has a brace taken off (rules 8 and 10).
   claim every was in old @umbrellas { was.builder == builder or @umbrellas.has(was) }
   claim every name: Text {
     name == builder or braces_on(@umbrellas, name) == braces_on(old @umbrellas, name)
@@ -340,6 +227,7 @@ pub fn Contraption.remove(edit self, number: Int, builder: Str) -> Umbrella fail
 // A brace is in its owner's hand unless it's on a standing joint, so a fall or `remove` gives it
 // back.
 pub fn Contraption.braces_in_hand(self, owner: Str) -> Int {
+  // An owner's braces always add up to four (rule 8).
   claim result >= 0 and result + braces_on(@umbrellas, owner) == 4
 
   braces_per_name - @umbrellas.sum(each => each.braces.count(name => name == owner))
@@ -472,18 +360,9 @@ pub data Snap {
   fallen: List<Umbrella>,  // that one, and all that it held up
 }
 
-// Whether the branch that fell was too much for its joint in this wind, by the load that's
-// reported.
-pub spec fn was_too_much(snap: Snap, wind: Int) -> Bool {
-  snap.fallen.has(snap.base)
-    and (every each in snap.fallen { is_beyond(each, snap.base) })
-    and snap.load == load_on(snap.fallen, snap.base, wind)
-    and snap.load > strength_of(snap.base)
-}
-
 // Snaps one overloaded joint, if there is any.
 pub fn Contraption.snap(edit self, wind: Wind) -> Snap? {
-  // A joint snaps only when its load exceeds its strength.
+  // A joint snaps only when its load exceeds its strength (rule 2).
   claim if result is some(snap) {
     (old @umbrellas).has(snap.base) and is_overloaded(old @umbrellas, snap.base, wind)
   }
@@ -497,7 +376,7 @@ pub fn Contraption.snap(edit self, wind: Wind) -> Snap? {
     }
   }
 
-  // Everything beyond it falls, and nothing else does.
+  // Everything beyond it falls, and nothing else does (rule 3).
   claim if result is some(snap) {
     snap.fallen == (old @umbrellas).filter(each => is_beyond(each, snap.base))
       and @umbrellas == (old @umbrellas).filter(each => not is_beyond(each, snap.base))
@@ -529,6 +408,139 @@ pub fn Contraption.snap(edit self, wind: Wind) -> Snap? {
   proof a_fall_keeps_perches_apart(@umbrellas, base)
   @umbrellas.retain(each => not each.hangs_from(base))
   Snap { base, load: total, fallen }
+}
+
+// What follows is for claims, and is kept apart from the code, so that one slip can't change both.
+
+spec fn holds(parent: Umbrella, child: Umbrella) -> Bool {
+  child.path.size > 0 and parent.path == child.path[..child.path.size - 1]
+}
+
+spec fn is_at_the_tip(parent: Umbrella, child: Umbrella) -> Bool {
+  hub = parent.canopy.hub
+  reach = if child.path.last() == :left { -parent.canopy.radius } else { parent.canopy.radius }
+  child.joint.x == hub.x + reach and child.joint.y == hub.y
+}
+
+spec fn share_a_perch(a: Umbrella, b: Umbrella) -> Bool {
+  not a.is_open and not b.is_open and a.joint.y == b.joint.y and perch_column(a) == perch_column(b)
+}
+
+spec fn all_still_stand(before: [Umbrella], after: [Umbrella]) -> Bool {
+  before.size <= after.size and every i in 0..before.size {
+    after[i] == Umbrella {
+      ..before[i],
+      is_open: after[i].is_open,
+      water: after[i].water,
+      bare_strength: after[i].bare_strength,
+      braces: after[i].braces,
+    }
+  }
+}
+
+// The drops that some umbrellas hold, whether they're open or folded.
+pub spec fn water_on(umbrellas: [Umbrella]) -> Int {
+  umbrellas.sum(each => each.water.left + each.water.right)
+}
+
+spec fn opens_only_when_wet(before: [Umbrella], after: [Umbrella]) -> Bool {
+  every now in after {
+    not now.is_open
+      or now.water.left + now.water.right >= now.model.drops_to_open
+      or any was in before { was.path == now.path and was.is_open }
+  }
+}
+
+pub spec fn can_add(umbrellas: [Umbrella], plan: Plan) -> Bool {
+  any parent in umbrellas {
+    parent.number == plan.parent and can_hold(umbrellas, parent, plan)
+  }
+}
+
+spec fn can_hold(umbrellas: [Umbrella], parent: Umbrella, plan: Plan) -> Bool {
+  canopy = planned_canopy(parent, plan)
+  tip = parent.canopy.tip(plan.side)
+  column = tip.x + if plan.side == :left { -1 } else { 1 }
+  plan.model is not :giant
+    and parent.is_open
+    and fits_the_square(canopy)
+    and every each in umbrellas {
+      each.path != parent.path + [plan.side]
+        and are_apart(each.canopy, canopy)
+        and (each.is_open or each.joint.y != tip.y or perch_column(each) != column)
+    }
+}
+
+// A new joint is as strong as the ribs of the umbrella that holds it, whatever the new one's model.
+spec fn is_as_planned(added: Umbrella, parent: Umbrella, plan: Plan) -> Bool {
+  added.model == plan.model
+    and added.path == parent.path + [plan.side]
+    and added.joint == parent.canopy.tip(plan.side)
+    and added.canopy == planned_canopy(parent, plan)
+    and added.bare_strength == parent.model.rib_strength
+    and added.braces.is_empty()
+    and added.water.left + added.water.right == 0
+}
+
+spec fn planned_canopy(parent: Umbrella, plan: Plan) -> Canopy {
+  plan.pose.canopy(parent.canopy.tip(plan.side), plan.side, plan.model.radius)
+}
+
+pub spec fn can_remove(umbrellas: [Umbrella], number: Int, builder: Str) -> Bool {
+  any named in umbrellas {
+    named.number == number
+      and named.builder == builder
+      and (every each in umbrellas { each.number == number or not is_beyond(each, named) })
+      and every owner in named.braces { owner == builder }
+  }
+}
+
+// How many of the braces on some umbrellas' joints are this owner's.
+pub spec fn braces_on(umbrellas: [Umbrella], owner: Str) -> Int {
+  umbrellas.sum(each => owned(each, owner))
+}
+
+spec fn owned(each: Umbrella, owner: Str) -> Int { each.braces.count(name => name == owner) }
+
+// Whether the only change is that this owner has `gain` more braces on the joint of one umbrella.
+pub spec fn only_braces_change(
+  before: [Umbrella],
+  after: [Umbrella],
+  number: Int,
+  owner: Str,
+  gain: Int,
+) -> Bool {
+  before.size == after.size and every i, was in before {
+    after[i] == Umbrella { ..was, braces: after[i].braces } and every name: Text {
+      owned(after[i], name)
+        == owned(was, name) + if was.number == number and name == owner { gain } else { 0 }
+    }
+  }
+}
+
+// Whether the branch that fell was too much for its joint in this wind, by the load that's
+// reported.
+pub spec fn was_too_much(snap: Snap, wind: Int) -> Bool {
+  snap.fallen.has(snap.base)
+    and (every each in snap.fallen { is_beyond(each, snap.base) })
+    and snap.load == load_on(snap.fallen, snap.base, wind)
+    and snap.load > strength_of(snap.base)
+}
+
+// Anything beyond a tip would be held by a chain of umbrellas, and one of those would be on the
+// tip.
+proof fn free_tip_carries_nothing(umbrellas: [Umbrella], newcomer: Umbrella, outer: Umbrella) {
+  require every child in umbrellas {
+    child.path.is_empty() or any parent in umbrellas { holds(parent, child) }
+  }
+
+  require umbrellas.has(outer), every each in umbrellas { each.path != newcomer.path }
+  claim not is_beyond(outer, newcomer)
+  decreases outer.path.size
+
+  if umbrellas.first_where(each => holds(each, outer)) is some(parent) {
+    free_tip_carries_nothing(umbrellas, newcomer, parent)
+  }
 }
 
 // Each brace is either on the branch or on the rest, so a fall leaves nobody with more braces out.

@@ -1,7 +1,7 @@
 // The whole game, as one value that moves on a tick at a time. The same seed and the same plans
 // give the same game.
 import random { Rng }
-import ./contraption { BraceRefusal, AddRefusal, RemoveRefusal, Snap, UnbraceRefusal, was_too_much }
+import ./contraption { AddRefusal, BraceRefusal, RemoveRefusal, Snap, UnbraceRefusal, was_too_much }
 import ./credits { Credits }
 import ./crowd { Crowd, Pedestrian, arrives_owing, has_stepped, is_setting_out, next_column, owes }
 import ./load { is_beyond, is_overloaded }

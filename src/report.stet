@@ -3,7 +3,7 @@
 // (command.stet) and the warning of missed news (news.stet) are made elsewhere.
 import ./command { ParseError }
 import ./contraption {
-  BraceRefusal, Contraption, AddRefusal, RemoveRefusal, Snap, UnbraceRefusal, can_add, water_on,
+  AddRefusal, BraceRefusal, Contraption, RemoveRefusal, Snap, UnbraceRefusal, can_add, water_on,
 }
 import ./credits { Credits }
 import ./draw

@@ -1,6 +1,6 @@
 // The contraption and the rain that falls around it. This module accounts for every drop.
 import ./contraption {
-  BraceRefusal, Contraption, AddRefusal, RemoveRefusal, Snap, UnbraceRefusal, was_too_much,
+  AddRefusal, BraceRefusal, Contraption, RemoveRefusal, Snap, UnbraceRefusal, was_too_much,
   water_on,
 }
 import ./load { is_beyond, is_overloaded }

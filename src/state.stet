@@ -3,7 +3,7 @@
 import shared_state { SharedState, Table, Tx, Visitor }
 import tasks
 import ./contraption {
-  BraceRefusal, AddRefusal, RemoveRefusal, UnbraceRefusal, braces_on, can_add, can_remove,
+  AddRefusal, BraceRefusal, RemoveRefusal, UnbraceRefusal, braces_on, can_add, can_remove,
   only_braces_change,
 }
 import ./game { Game }
