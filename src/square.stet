@@ -65,11 +65,11 @@ pub fn Square.unbrace(edit self, number: Int, owner: Str, wind: Wind) fails Unbr
 pub fn Square.rust(edit self) { @contraption.rust() }
 
 // Moves the water on by one tick, with a new drop at the top of each of `columns`. Returns the
-// umbrellas that sprang open.
+// umbrellas that sprang open. Each step of the proof has the label of the claim that it serves.
 pub fn Square.rain(edit self, columns: [Int], wind: Wind) -> List<Umbrella> {
   claim @fallen == old @fallen + columns.size
 
-  // The ground gets the drops that were just above it, and no others.
+  // Ground: it gets the drops that were just above it, and no others.
   claim @on_ground == old @on_ground + (old @air).count(drop => drop.y == 0)
 
   // Each drop in the air has fallen a row with the wind, left a cloud or run off a canopy's edge.
@@ -77,7 +77,7 @@ pub fn Square.rain(edit self, columns: [Int], wind: Wind) -> List<Umbrella> {
     has_come_by(drop, old @air, columns, old @contraption.umbrellas, wind)
   }
 
-  // And each that was in the air falls on by its own path, unless an umbrella is in its way.
+  // Path: each drop that was in the air falls on by its own path, unless an umbrella is in its way.
   claim every was in old @air {
     was.y == 0 or any cell: Point {
       falls_to(was, cell, wind)
@@ -85,63 +85,44 @@ pub fn Square.rain(edit self, columns: [Int], wind: Wind) -> List<Umbrella> {
     }
   }
 
-  // None is left inside a canopy that was open.
-  claim every drop in @air {
-    every each in old @contraption.umbrellas { not (each.is_open and is_in_the_way(each, drop)) }
-  }
+  // Open: no drop is left inside a canopy that was open.
+  claim misses_the_open(@air, old @contraption.umbrellas)
 
-  // Nor is any left on an umbrella that's still folded, so runoff can't slip past one.
-  claim every drop in @air {
-    every each in @contraption.umbrellas { each.is_open or not is_in_the_way(each, drop) }
-  }
+  // Folded: nor is any left on an umbrella that's still folded, so runoff can't slip past one.
+  claim misses_the_folded(@air, @contraption.umbrellas)
 
+  // Every drop falls a row, and is joined by those from the clouds and the canopies' edges.
   var moving = @air.map(drop => drop.blown(wind))
   moving.append(columns.map(x => Point { x, y: shape.height - 1 }))
   @fallen += columns.size
   spec from_above = moving
-  prove moving.count(drop => drop.y < 0) == @air.count(drop => drop.y == 0)
   @contraption.drain(edit moving)
-  prove moving == from_above + moving[from_above.size..]
-  prove every drop in moving[from_above.size..] { drop.y >= 0 }
-  prove moving.count(drop => drop.y < 0) == @air.count(drop => drop.y == 0)
+  @air.clear()
 
+  // Ground: only drops from the bottom row are now below it, since runoff starts at a rim.
+  prove moving.count(drop => drop.y < 0) == (old @air).count(drop => drop.y == 0) by {
+    prove from_above.count(drop => drop.y < 0) == (old @air).count(drop => drop.y == 0)
+    prove moving == from_above + moving[from_above.size..]
+    prove every drop in moving[from_above.size..] { drop.y >= 0 }
+  }
+
+  // Path: the loop will see every drop that was in the air.
   prove every was in old @air {
     any cell in moving { falls_to(was, cell, wind) }
   }
 
   var opened = List<Umbrella>()
-  @air.clear()
   for at, drop in moving {
+    // The type's count of drops, which includes those that the loop has yet to place.
     invariant @fallen
       == water_on(@contraption.umbrellas) + @air.size + @on_ground + moving.size - at
-    invariant @on_ground == old @on_ground + moving[..at].count(each => each.y < 0)
-    invariant @contraption.umbrellas.size == (old @contraption.umbrellas).size
-    invariant every i, was in old @contraption.umbrellas {
-      now = @contraption.umbrellas[i]
-      now.canopy == was.canopy and (now.is_open or not was.is_open)
-    }
+    invariant @on_ground == old @on_ground + moving[..at].count(each => each.y < 0)  // Ground
+    invariant none_is_lost(moving[..at], @air, old @contraption.umbrellas)  // Path
+    invariant stay_in_place(old @contraption.umbrellas, @contraption.umbrellas)  // Path and Open
+    invariant misses_the_open(@air, old @contraption.umbrellas)  // Open
+    invariant misses_the_folded(@air, @contraption.umbrellas)  // Folded
 
-    invariant every passed in @air {
-      every each in old @contraption.umbrellas {
-        not (each.is_open and is_in_the_way(each, passed))
-      }
-    }
-
-    invariant every passed in @air {
-      every each in @contraption.umbrellas { each.is_open or not is_in_the_way(each, passed) }
-    }
-
-    invariant every i, was in old @contraption.umbrellas {
-      now = @contraption.umbrellas[i]
-      now.joint == was.joint and now.path == was.path
-    }
-
-    invariant every passed in moving[..at] {
-      passed.y < 0
-        or @air.has(passed)
-        or any each in old @contraption.umbrellas { could_catch(each, passed) }
-    }
-
+    // An umbrella takes the drop, and may spring open. Otherwise it lands, or stays in the air.
     match @contraption.catch_drop(drop) {
       :missed if drop.y < 0 => @on_ground += 1
       :missed => @air.push(drop)
@@ -151,23 +132,6 @@ pub fn Square.rain(edit self, columns: [Int], wind: Wind) -> List<Umbrella> {
   }
 
   opened
-}
-
-// Whether a cell is on an umbrella as it is, or as it would be if it sprang open.
-spec fn could_catch(each: Umbrella, cell: Point) -> Bool {
-  is_in_the_way(each, cell) or is_in_the_way(Umbrella { ..each, is_open: true }, cell)
-}
-
-pub spec fn has_come_by(
-  drop: Point,
-  air: [Point],
-  columns: [Int],
-  umbrellas: [Umbrella],
-  wind: Int,
-) -> Bool {
-  (any was in air { falls_to(was, drop, wind) })
-    or (drop.y == 20 and columns.has(drop.x))
-    or any each in umbrellas { sheds_at(each, drop) }
 }
 
 // Snaps joints until all that are left can bear their loads. There may be several, since a branch
@@ -253,5 +217,54 @@ pub fn Square.census(self) -> Census {
     on_canopies: @contraption.umbrellas.sum(each => each.drops()),
     in_air: @air.size,
     on_ground: @on_ground,
+  }
+}
+
+// What follows is for claims, and is kept apart from the code, so that one slip can't change both.
+
+pub spec fn has_come_by(
+  drop: Point,
+  air: [Point],
+  columns: [Int],
+  umbrellas: [Umbrella],
+  wind: Int,
+) -> Bool {
+  (any was in air { falls_to(was, drop, wind) })
+    or (drop.y == 20 and columns.has(drop.x))
+    or any each in umbrellas { sheds_at(each, drop) }
+}
+
+// Whether a cell is on an umbrella as it is, or as it would be if it sprang open.
+spec fn could_catch(each: Umbrella, cell: Point) -> Bool {
+  is_in_the_way(each, cell) or is_in_the_way(Umbrella { ..each, is_open: true }, cell)
+}
+
+// Whether each of these drops is on the ground, in the air or where an umbrella could catch it.
+spec fn none_is_lost(drops: [Point], air: [Point], umbrellas: [Umbrella]) -> Bool {
+  every drop in drops {
+    drop.y < 0 or air.has(drop) or any each in umbrellas { could_catch(each, drop) }
+  }
+}
+
+// Whether each umbrella is where it was, and none has folded up.
+spec fn stay_in_place(before: [Umbrella], after: [Umbrella]) -> Bool {
+  after.size == before.size and every i, was in before {
+    now = after[i]
+    now.canopy == was.canopy
+      and now.joint == was.joint
+      and now.path == was.path
+      and (now.is_open or not was.is_open)
+  }
+}
+
+spec fn misses_the_open(air: [Point], umbrellas: [Umbrella]) -> Bool {
+  every drop in air {
+    every each in umbrellas { not (each.is_open and is_in_the_way(each, drop)) }
+  }
+}
+
+spec fn misses_the_folded(air: [Point], umbrellas: [Umbrella]) -> Bool {
+  every drop in air {
+    every each in umbrellas { each.is_open or not is_in_the_way(each, drop) }
   }
 }
