@@ -2,9 +2,22 @@
 import server/scenarios { checkpoint, run_command, send_sigterm, wait }
 import ./game
 import ./report
-import ./scenes/server { ask, counts, join, send }
+import ./scenes/server { ask, counts, join, receive, send, send_last }
 
 with scenarios, Shared = state.new(1)
+
+test "README's first game runs as shown" {
+  scenarios.run(main, settings: ["--listen", "127.0.0.1:8090", "--seed", "1"], () => {
+    expect receive("ann") == "The Branching Umbrella. It's raining. What's your name?\n"
+    join("ann")
+    expect ask("ann", "add 1 left down large") == "Umbrella 2 is yours. It needs 16 drops to open."
+    expect ask("ann", "brace 2") == "Braced umbrella 2. Braces in hand: 3."
+    wait(30.2s)  // That's just past the first credit.
+    expect receive("ann")
+      == "* Whump! Umbrella 2 (ann's) springs open.\n* You kept the mayor dry. +1\n"
+    expect send_last("ann", "quit\n") == "Stay dry.\n"
+  })
+}
 
 test "--tick sets the pace of the game" {
   scenarios.run(main, settings: ["--listen", "127.0.0.1:8090", "--tick", "100ms"], () => {
